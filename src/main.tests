@@ -47,3 +47,49 @@ test "nobody else gives out duties or lists people" with scenarios {
     expect anonymous().get("/people").status() == 401
   })
 }
+
+// ## Coffees
+
+fn add_coffee(buyer: TestClient, kind: Str, grams: Int) -> Text {
+  name = "{buyer.name}'s {kind}"
+  body = json.object().put("name", name).put("kind", kind).put("grams", grams).finish()
+  buyer.post("/coffees", body).text_at("id")
+}
+
+// Returns a coffee's grams that are left, set aside and used.
+fn stock_of(buyer: TestClient, id: Str) -> Text {
+  reply = buyer.get("/coffees/{id}")
+  ["left", "set_aside", "used"].map(field => reply.json_at("grams_{field}")).join(" ")
+}
+
+// Returns a refusal's status and code.
+fn refusal(reply: Reply) -> Text { "{reply.status()} {reply.text_at("error")}" }
+
+test "a buyer adds coffee and writes it off, but never below nothing" with scenarios {
+  with_server(() => {
+    ana = hire("ana", ["buyer"])
+    id = add_coffee(ana, "sample", 300)
+    path = "/coffees/{id}/adjustments"
+    expect ana.post(path, `{"grams":12.25}`).status() == 200
+    expect stock_of(ana, id) == "312.25 0.00 0.00"
+    expect refusal(ana.post(path, `{"grams":-312.26}`)) == "409 not_enough_coffee"
+    expect refusal(ana.post(path, `{"grams":-90000000000000000}`)) == "409 not_enough_coffee"
+    expect refusal(ana.post(path, `{"grams":90000000000000000}`)) == "409 too_much_coffee"
+    expect ana.post(path, `{"grams":0.001}`).status() == 400
+    expect ana.post(path, `{"grams":-312.25}`).status() == 200
+    expect stock_of(ana, id) == "0.00 0.00 0.00"
+    expect ana.post("/coffees", `{"name":"x","kind":"sample","grams":-1}`).status() == 400
+  })
+}
+
+test "coffees are listed newest first, for buyers and preparers" with scenarios {
+  with_server(() => {
+    (ana, beto) = (hire("ana", ["buyer"]), hire("beto", ["preparer"]))
+    (sample, delivery) = (add_coffee(ana, "sample", 1), add_coffee(ana, "delivery", 1))
+    page = beto.get("/coffees?limit=1")
+    expect page.text_at("coffees.0.id") == delivery
+    expect beto.get("/coffees?from={page.text_at("next")}").text_at("coffees.0.id") == sample
+    expect refusal(beto.post("/coffees/{sample}/adjustments", `{"grams":1}`)) == "403 not_your_duty"
+    expect refusal(hire("caro", ["taster"]).get("/coffees")) == "403 not_your_duty"
+  })
+}

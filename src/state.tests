@@ -14,3 +14,13 @@ test "only the admin gives out duties" {
   expect broken_rule(State {}, "ana", state => state.people.put("ana", person))
     == "only the admin gives out duties"
 }
+
+test "only a buyer adds coffee or writes it off" {
+  var before = State {}
+  before.people.put("ana", Person { name: "ana", duties: [:buyer] })
+  before.people.put("beto", Person { name: "beto", duties: [:preparer, :taster] })
+  huila = Coffee("Huila", :sample, 100)
+  expect broken_rule(before, "ana", state => state.coffees.put("huila", huila)) == ""
+  expect broken_rule(before, "beto", state => state.coffees.put("huila", huila))
+    == "only a buyer adds coffee or writes it off"
+}
