@@ -44,3 +44,23 @@ pub fn Coffee.adjust(edit self, change: Grams) {
   if change > max_grams - @received { fail StockError.too_much_coffee }
   @received += change
 }
+
+// One comparison's part of a coffee's `set_aside` and `used`.
+pub data Booking { set_aside: Grams = 0, used: Grams = 0 }
+
+// Replaces a booking that the coffee already has.
+pub fn Coffee.rebook(edit self, was: Booking, now: Booking) {
+  claim succeeds == (now.set_aside + now.used - was.set_aside - was.used <= old @left())
+  claim if fails { self == old self }
+  claim if succeeds {
+    @set_aside == old @set_aside - was.set_aside + now.set_aside
+      and @used == old @used - was.used + now.used
+      and @received == old @received
+  }
+
+  set_aside = @set_aside - was.set_aside + now.set_aside
+  used = @used - was.used + now.used
+  if set_aside + used > @received { fail StockError.not_enough_coffee }
+  @set_aside = set_aside
+  @used = used
+}

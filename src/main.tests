@@ -1,5 +1,6 @@
 // These tests run the real server on a simulated network, disk and clock.
 import json
+import tasks
 import server/scenarios { Reply, TestClient, anonymous, as_user, kill, start }
 
 fn with_server(scene: fn()) {
@@ -91,5 +92,71 @@ test "coffees are listed newest first, for buyers and preparers" with scenarios 
     expect beto.get("/coffees?from={page.text_at("next")}").text_at("coffees.0.id") == sample
     expect refusal(beto.post("/coffees/{sample}/adjustments", `{"grams":1}`)) == "403 not_your_duty"
     expect refusal(hire("caro", ["taster"]).get("/coffees")) == "403 not_your_duty"
+  })
+}
+
+// ## Planning
+
+data Lots { sample: Text, delivery: Text }
+
+fn add_lots(buyer: TestClient, grams: Int) -> Lots {
+  Lots {
+    sample: add_coffee(buyer, "sample", grams),
+    delivery: add_coffee(buyer, "delivery", grams),
+  }
+}
+
+// Asks for a comparison with ten grams in each cup.
+fn try_to_plan(buyer: TestClient, lots: Lots, trays: Int) -> Reply {
+  body = json.object().put("sample_id", lots.sample).put("delivery_id", lots.delivery)
+  buyer.post("/comparisons", body.put("trays", trays).put("grams_per_cup", 10).finish())
+}
+
+// Returns the new comparison's path.
+fn plan(buyer: TestClient, lots: Lots, trays: Int) -> Text {
+  "/comparisons/{try_to_plan(buyer, lots, trays).text_at("id")}"
+}
+
+test "a plan sets coffee aside, and canceling gives it back" with scenarios {
+  with_server(() => {
+    ana = hire("ana", ["buyer"])
+    lots = add_lots(ana, 100)
+    path = plan(ana, lots, 6)
+    expect ana.get(path).json_at("significance") == "0.050"
+    expect stock_of(ana, lots.sample) == "10.00 90.00 0.00"
+    expect refusal(try_to_plan(ana, lots, 3)) == "409 not_enough_coffee"
+    expect ana.post("/coffees/{lots.sample}/adjustments", `{"grams":-11}`).status() == 409
+    expect ana.get("/comparisons?status=open").int_at("comparisons.size") == 1
+
+    expect ana.post("{path}/cancel", "").text_at("status") == "canceled"
+    expect stock_of(ana, lots.delivery) == "100.00 0.00 0.00"
+    expect refusal(ana.post("{path}/cancel", "")) == "409 closed"
+    expect ana.get("/comparisons?status=open").int_at("comparisons.size") == 0
+    expect ana.get("/comparisons").int_at("comparisons.size") == 1
+  })
+}
+
+test "a plan that can't work is refused, and takes no coffee" with scenarios {
+  with_server(() => {
+    ana = hire("ana", ["buyer"])
+    lots = add_lots(ana, 100)
+    expect refusal(try_to_plan(ana, lots, 2)) == "400 too_few_trays"
+    expect try_to_plan(ana, lots, 501).status() == 400
+    expect refusal(try_to_plan(ana, Lots { ..lots, sample: "x" }, 3)) == "400 no_such_sample"
+    itself = Lots { ..lots, delivery: lots.sample }
+    expect refusal(try_to_plan(ana, itself, 3)) == "400 no_such_delivery"
+    scarce = Lots { ..lots, delivery: add_coffee(ana, "delivery", 59) }
+    expect refusal(try_to_plan(ana, scarce, 3)) == "409 not_enough_coffee"
+    expect refusal(try_to_plan(hire("beto", ["taster"]), lots, 3)) == "403 not_your_duty"
+    expect stock_of(ana, lots.sample) == "100.00 0.00 0.00"
+  })
+}
+
+test "two buyers can't both plan with the last of a sample" with scenarios {
+  with_server(() => {
+    buyers = [hire("ana", ["buyer"]), hire("beto", ["buyer"])]
+    lots = add_lots(buyers[0], 100)
+    replies = simulate(only: [], () => tasks.map_index(2, i => try_to_plan(buyers[i], lots, 6)))
+    expect replies.map(reply => reply.status()).sorted() == [201, 409]
   })
 }

@@ -1,10 +1,24 @@
 // What a client is told when the rules turn a request down.
 import error
-import ./coffee { StockError }
+import ./coffee { Kind, StockError }
+import ./comparison
 
 pub fn of_stock(reason: StockError) -> error.Error {
   match reason {
     :not_enough_coffee => error.conflict("There isn't enough coffee left.", "not_enough_coffee")
     :too_much_coffee => error.conflict("That's over a thousand tonnes.", "too_much_coffee")
+  }
+}
+
+pub fn no_such_coffee(kind: Kind) -> error.Error {
+  match kind {
+    :sample => error.bad_request("No sample has that id.", "no_such_sample")
+    :delivery => error.bad_request("No delivery has that id.", "no_such_delivery")
+  }
+}
+
+pub fn of_comparison(reason: comparison.Refusal) -> error.Error {
+  match reason {
+    :closed => error.conflict("This comparison is finished or canceled.", "closed")
   }
 }

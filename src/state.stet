@@ -1,16 +1,24 @@
 // The stored data, and the rules that every change to it has to follow.
 import server/saved_state { Tx }
 import server/store
-import ./coffee { Coffee }
+import ./coffee { Coffee, Kind }
+import ./comparison { Comparison }
 
 pub type Duty = buyer | preparer | taster
 
 // Someone to whom the admin has given duties. The row stays if those are all taken away.
 pub data Person { name: Text, duties: List<Duty> }
 
+pub data ComparisonIndexes { status: store.Index<Text> }
+
+pub ComparisonIndexes is store.Indexes<Text, Comparison> {
+  fn add_keys(edit self, _id: Text, row: Comparison) { @status.add(row.status().name) }
+}
+
 pub type State {
   pub people: store.Table<Text, Person> = store.Table(),  // by member id
   pub coffees: store.Table<Text, Coffee> = store.Table(),
+  pub comparisons: store.Table<Text, Comparison, store.InMemory, ComparisonIndexes> = store.Table(),
 }
 
 pub State is store.Tables
@@ -26,7 +34,8 @@ pub State is saved_state.Stored {
   keeps_members = true
 
   fn rules(before: State, after: State, edit tx: Tx) {
-    State { people, coffees } = after  // A new table won't compile until it's listed here.
+    // A new table won't compile until it's listed here.
+    State { people, coffees, comparisons } = after
 
     set_by_admin = people.all_changes(before.people, (_, _, _) => tx.role >= admin_role)
     tx.guard_rule("only the admin gives out duties", set_by_admin)
@@ -37,5 +46,44 @@ pub State is saved_state.Stored {
     })
 
     tx.guard_rule("only a buyer adds coffee or writes it off", stocked_by_buyer)
+
+    planned_by_buyer = comparisons.all_changes(before.comparisons, (_, was, now) => {
+      is_buyer or was?.is_canceled == now?.is_canceled
+    })
+
+    tx.guard_rule("only a buyer plans or cancels a comparison", planned_by_buyer)
+
+    record_stands = comparisons.all_changes(before.comparisons, (_, was, now) => match (was, now) {
+      (some(earlier), some(later)) => later.follows(earlier)
+      (some(_), none) => false
+      (none, _) => true
+    })
+
+    tx.guard_rule("a comparison's record is never rewritten", record_stands)
+
+    grams_add_up = Kind.all.all(kind => bookings_add_up(before, after, kind))
+    tx.guard_rule("a coffee's grams are those that its comparisons have booked", grams_add_up)
   }
+}
+
+fn bookings_add_up(before: State, after: State, kind: Kind) -> Bool {
+  set_aside_adds_up = after.comparisons.totals_match(
+    before.comparisons,
+    key: row => row.plan.coffee_id(kind),
+    amount: row => row.booking(kind).set_aside.units,
+    totals: after.coffees,
+    totals_before: before.coffees,
+    total: stock => if stock.kind == kind { stock.set_aside.units } else { 0 },
+  )
+
+  used_adds_up = after.comparisons.totals_match(
+    before.comparisons,
+    key: row => row.plan.coffee_id(kind),
+    amount: row => row.booking(kind).used.units,
+    totals: after.coffees,
+    totals_before: before.coffees,
+    total: stock => if stock.kind == kind { stock.used.units } else { 0 },
+  )
+
+  set_aside_adds_up and used_adds_up
 }

@@ -1,5 +1,7 @@
 // These tests break each rule in `State.rules` on purpose. The routes never do, so nothing else
 // would notice if a rule were weakened or removed.
+import ./changes
+import ./comparison { Plan }
 
 // Returns the name of the rule that stops `user_id` from making this edit, or "" if none does.
 fn broken_rule(before: State, user_id: Str, make_edit: fn(edit State)) -> Text {
@@ -23,4 +25,58 @@ test "only a buyer adds coffee or writes it off" {
   expect broken_rule(before, "ana", state => state.coffees.put("huila", huila)) == ""
   expect broken_rule(before, "beto", state => state.coffees.put("huila", huila))
     == "only a buyer adds coffee or writes it off"
+}
+
+const plan = Plan {
+  sample_id: "sample",
+  delivery_id: "delivery",
+  trays: 3,
+  grams_per_cup: 10,
+  significance: 0.05,
+}
+
+// Ana is a buyer, and has planned the comparison "first".
+fn planned() -> State {
+  var state = State {}
+  state.people.put("ana", Person { name: "ana", duties: [:buyer] })
+  for kind in Kind.all { state.coffees.put(kind.name, Coffee("Huila", kind, 1000)) }
+  _ = changes.add_comparison(edit state, "first", plan)
+  state
+}
+
+fn cancel(edit state: State) {
+  changes.change_comparison(edit state, "first", row => row.cancel())
+}
+
+test "only a buyer plans or cancels a comparison" {
+  rule = "only a buyer plans or cancels a comparison"
+  expect broken_rule(planned(), "ana", state => cancel(edit state)) == ""
+  expect broken_rule(planned(), "beto", state => cancel(edit state)) == rule
+  expect broken_rule(planned(), "beto", state => {
+    _ = changes.add_comparison(edit state, "second", plan)
+  }) == rule
+}
+
+test "a comparison's record is never rewritten" {
+  rule = "a comparison's record is never rewritten"
+  looser = Comparison(Plan { ..plan, significance: 0.5 })
+  expect broken_rule(planned(), "ana", state => state.comparisons.put("first", looser)) == rule
+  expect broken_rule(planned(), "ana", state => state.comparisons.remove("first")) == rule
+
+  var canceled = planned()
+  cancel(edit canceled)
+  reopened = Comparison(plan)
+  expect broken_rule(canceled, "ana", state => state.comparisons.put("first", reopened)) == rule
+}
+
+test "a coffee's grams are those that its comparisons have booked" {
+  rule = "a coffee's grams are those that its comparisons have booked"
+  unbooked = Comparison(plan)
+  expect broken_rule(planned(), "ana", state => state.comparisons.put("second", unbooked)) == rule
+
+  id = each("sample", "delivery")
+  stray = each(coffee.Booking { set_aside: 1 }, coffee.Booking { used: 1 })
+  expect broken_rule(planned(), "ana", state => {
+    _ = state.coffees.update(id, stock => stock.rebook(coffee.Booking {}, stray))
+  }) == rule
 }

@@ -1,0 +1,101 @@
+// The routes for planning and following comparisons.
+import error
+import json { Json }
+import server/http { Created, Reply, Request, Response, SignedIn }
+import server/verbs { Verbs }
+import ./access
+import ./binomial { Significance }
+import ./changes
+import ./coffee { Grams }
+import ./comparison { Comparison, Dose, Plan, Status, TrayCount }
+import ./paging { PageSize }
+import ./state { database, Duty }
+
+pub fn add_routes(edit router: http.Router<Text>) {
+  router.read("GET /comparisons", list)
+  router.read("GET /comparisons/:id", show)
+  router.write("POST /comparisons", create)
+  router.write("POST /comparisons/:id/cancel", cancel)
+}
+
+data ComparisonReply is Json {
+  id: Text,
+  status: Status,
+  sample_id: Text,
+  delivery_id: Text,
+  trays: Int,
+  grams_per_cup: Grams,
+  significance: Significance,
+}
+
+fn reply_for(id: Str, shown: Comparison) -> ComparisonReply {
+  Plan { sample_id, delivery_id, trays, grams_per_cup, significance } = shown.plan
+  ComparisonReply {
+    id,
+    status: shown.status(),
+    sample_id,
+    delivery_id,
+    trays,
+    grams_per_cup,
+    significance,
+  }
+}
+
+data Wanted is http.Query { status: Status?, from: Text = "", limit: PageSize = 50 }
+data ComparisonsReply is Json { comparisons: List<ComparisonReply>, next: Text? }
+
+fn list(caller: SignedIn<Text>, request: Request, wanted: Wanted) -> ComparisonsReply {
+  database.read(request, state => {
+    access.require_duty(state, caller.id, Duty.all)
+    page = if wanted.status is some(status) {
+      rows = state.comparisons.all_with_key(it => it.status, status.name)
+      rows.reversed().page(wanted.from, wanted.limit, reply_for)
+    } else {
+      state.comparisons.all().reversed().page(wanted.from, wanted.limit, reply_for)
+    }
+
+    ComparisonsReply { comparisons: page.items, next: page.next }
+  })
+}
+
+fn show(caller: SignedIn<Text>, request: Request, id: Str) -> ComparisonReply {
+  database.read(request, state => {
+    access.require_duty(state, caller.id, Duty.all)
+    reply_for(id, error.found(state.comparisons.get(id)))
+  })
+}
+
+data NewComparison is Json {
+  sample_id: Text,
+  delivery_id: Text,
+  trays: TrayCount,
+  grams_per_cup: Dose,
+  significance: Significance = 0.05,
+}
+
+fn create(caller: SignedIn<Text>, request: Request, new: NewComparison) -> Response {
+  NewComparison { sample_id, delivery_id, trays, grams_per_cup, significance } = new
+  plan = Plan { sample_id, delivery_id, trays, grams_per_cup, significance }
+  database.write(request, caller, (state, tx) => {
+    access.require_duty(state, tx.user_id, [:buyer])
+    error.check(
+      plan.can_find_difference(),
+      "With so few trays, even a perfect score could be luck.",
+      "too_few_trays",
+    )
+    id = tx.new_id()
+    Created(reply_for(id, changes.add_comparison(edit state, id, plan))).respond()
+  })
+}
+
+fn cancel(caller: SignedIn<Text>, request: Request, id: Str) -> Response {
+  database.write(request, caller, (state, tx) => {
+    access.require_duty(state, tx.user_id, [:buyer])
+    reply = changes.change_comparison(edit state, id, changed => {
+      changed.cancel()
+      reply_for(id, changed)
+    })
+
+    http.json_of(200, reply)
+  })
+}
