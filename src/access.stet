@@ -1,5 +1,6 @@
 // Who may do what.
 import error
+import ./comparison { Comparison, TrayView }
 import ./state { Duty, State }
 
 // Fails with 403 unless the member has one of these duties.
@@ -7,4 +8,10 @@ pub fn require_duty(state: State, member_id: Str, allowed: [Duty]) {
   if not state.duties_of(member_id).any(duty => allowed.has(duty)) {
     fail error.forbidden("That isn't one of your duties.", code: "not_your_duty")
   }
+}
+
+// A buyer follows every tray, and anyone else just their own.
+pub fn listed_trays(state: State, member_id: Str, shown: Comparison) -> List<TrayView> {
+  is_buyer = state.duties_of(member_id).has(:buyer)
+  shown.trays_for(member_id).filter(tray => is_buyer or tray.preparer == member_id)
 }

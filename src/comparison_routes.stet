@@ -18,6 +18,8 @@ pub fn add_routes(edit router: http.Router<Text>) {
   router.write("POST /comparisons/:id/cancel", cancel)
 }
 
+data Progress is Json { to_prepare: Int, preparing: Int, ready: Int }
+
 data ComparisonReply is Json {
   id: Text,
   status: Status,
@@ -26,6 +28,7 @@ data ComparisonReply is Json {
   trays: Int,
   grams_per_cup: Grams,
   significance: Significance,
+  progress: Progress,
 }
 
 fn reply_for(id: Str, shown: Comparison) -> ComparisonReply {
@@ -38,6 +41,11 @@ fn reply_for(id: Str, shown: Comparison) -> ComparisonReply {
     trays,
     grams_per_cup,
     significance,
+    progress: Progress {
+      to_prepare: shown.left_to_prepare(),
+      preparing: shown.count(:preparing),
+      ready: shown.count(:ready),
+    },
   }
 }
 

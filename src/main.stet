@@ -13,11 +13,13 @@ import ./accounts
 import ./coffee_routes
 import ./comparison_routes
 import ./state { admin_role, database }
+import ./tray_routes
 
 fn add_routes(edit router: http.Router<Text>) {
   accounts.add_routes(edit router)
   coffee_routes.add_routes(edit router)
   comparison_routes.add_routes(edit router)
+  tray_routes.add_routes(edit router)
   router.health("/healthz", () => true)
 }
 

@@ -160,3 +160,50 @@ test "two buyers can't both plan with the last of a sample" with scenarios {
     expect replies.map(reply => reply.status()).sorted() == [201, 409]
   })
 }
+
+// ## Preparing
+
+// A tray's key, as in "dsd".
+fn key_of(tray: Reply) -> Text {
+  [0, 1, 2].map(cup => copy tray.text_at("cups.{cup}.kind").first_bytes(1)).join("")
+}
+
+test "a preparer is told what to pour, and nobody else is" with scenarios {
+  with_server(() => {
+    (ana, pia, pedro) =
+      (hire("ana", ["buyer"]), hire("pia", ["preparer"]), hire("pedro", ["preparer"]))
+    path = plan(ana, add_lots(ana, 100), 3)
+    expect refusal(ana.post("{path}/prepare", "")) == "403 not_your_duty"
+    tray = pia.post("{path}/prepare", "")
+    expect tray.status() == 201 and tray.json_at("cups.0.grams") == "10.00"
+    expect tray.text_at("cups.0.coffee") == "ana's {tray.text_at("cups.0.kind")}"
+    expect pia.get("{path}/trays").json_at("trays.0.cups") == tray.json_at("cups")
+    expect pedro.get("{path}/trays").int_at("trays.size") == 0
+    expect ana.get("{path}/trays").json_at("trays.0.cups.0")
+      == "\{\"code\":{tray.int_at("cups.0.code")}}"
+
+    expect refusal(pedro.post("{path}/trays/1/ready", "")) == "403 not_your_tray"
+    expect pia.post("{path}/trays/2/ready", "").status() == 404
+    expect pia.post("{path}/trays/1/ready", "").text_at("stage") == "ready"
+    expect refusal(pia.post("{path}/trays/1/ready", "")) == "409 wrong_stage"
+    expect ana.get(path).int_at("progress.ready") == 1
+    expect ana.get(path).int_at("progress.to_prepare") == 2
+
+    _ = ana.post("{path}/cancel", "")
+    expect refusal(pia.post("{path}/prepare", "")) == "409 closed"
+  })
+}
+
+test "preparers who claim at once get different trays, and no more than were planned"
+    with scenarios {
+  with_server(() => {
+    (ana, preparers) =
+      (hire("ana", ["buyer"]), [hire("pia", ["preparer"]), hire("pedro", ["preparer"])])
+    path = plan(ana, add_lots(ana, 100), 6)
+    replies =
+      simulate(only: [], () => tasks.map_index(7, i => preparers[i % 2].post("{path}/prepare", "")))
+    trays = replies.filter(reply => reply.status() == 201)
+    expect trays.map(tray => tray.int_at("number")).sorted() == [1, 2, 3, 4, 5, 6]
+    expect trays.map(key_of).sorted() == ["dds", "dsd", "dss", "sdd", "sds", "ssd"]
+  })
+}

@@ -20,5 +20,9 @@ pub fn no_such_coffee(kind: Kind) -> error.Error {
 pub fn of_comparison(reason: comparison.Refusal) -> error.Error {
   match reason {
     :closed => error.conflict("This comparison is finished or canceled.", "closed")
+    :nothing_to_prepare => error.conflict("Every tray has been claimed.", "nothing_to_prepare")
+    :no_such_tray => error.not_found()
+    :not_your_tray => error.forbidden("You aren't holding that tray.", "not_your_tray")
+    :wrong_stage => error.conflict("That tray is past this step.", "wrong_stage")
   }
 }

@@ -1,0 +1,86 @@
+// The routes for preparing and tasting trays.
+import error
+import json { Json }
+import server/http { Created, Reply, Request, Response, SignedIn }
+import server/verbs { Verbs }
+import ./access
+import ./changes
+import ./coffee { Grams, Kind }
+import ./comparison { Comparison, TrayView }
+import ./draw { Code }
+import ./order { Cup }
+import ./state { database, Duty, State }
+
+pub fn add_routes(edit router: http.Router<Text>) {
+  router.read("GET /comparisons/:id/trays", list)
+  router.write("POST /comparisons/:id/prepare", claim_to_prepare)
+  router.write("POST /comparisons/:id/trays/:number/ready", mark_ready)
+}
+
+// A cup has `kind`, `coffee` and `grams` only for those who may know the key.
+data CupReply is Json { code: Code, kind: Kind? = none, coffee: Text? = none, grams: Grams? = none }
+
+data TrayReply is Json { number: Int, stage: Text, cups: List<CupReply>, preparer: Text }
+
+fn reply_for(state: State, shown: Comparison, tray: TrayView) -> TrayReply {
+  places: List<Cup> = [0, 1, 2]
+  cups = places.map(cup => {
+    code = tray.codes[cup]
+    kind = tray.key?.kind_in(cup) else return CupReply { code }
+    stock = state.coffees.get(shown.plan.coffee_id(kind)) else panic("coffees are never removed")
+    CupReply { code, kind, coffee: stock.name, grams: shown.plan.grams_per_cup }
+  })
+
+  TrayReply {
+    number: tray.number,
+    stage: tray.stage.name,
+    cups,
+    preparer: name_of(state, tray.preparer),
+  }
+}
+
+fn name_of(state: State, member_id: Str) -> Text {
+  state.people.get(member_id)?.name else panic("whoever has had a duty keeps their row")
+}
+
+// One tray, as a member sees it just after they've changed it.
+fn changed_tray(state: State, member_id: Str, id: Str, number: Int) -> TrayReply {
+  shown = error.found(state.comparisons.get(id))
+  reply_for(
+    state,
+    shown,
+    error.found(shown.trays_for(member_id).first_where(tray => tray.number == number)),
+  )
+}
+
+data TraysReply is Json { trays: List<TrayReply> }
+
+fn list(caller: SignedIn<Text>, request: Request, id: Str) -> TraysReply {
+  database.read(request, state => {
+    access.require_duty(state, caller.id, Duty.all)
+    shown = error.found(state.comparisons.get(id))
+    trays = access.listed_trays(state, caller.id, shown)
+    TraysReply { trays: trays.map(tray => reply_for(state, shown, tray)) }
+  })
+}
+
+fn claim_to_prepare(caller: SignedIn<Text>, request: Request, id: Str) -> Response {
+  luck = draw.at_random()
+  database.write(request, caller, (state, tx) => {
+    access.require_duty(state, tx.user_id, [:preparer])
+    number = changes.change_comparison(
+      edit state,
+      id,
+      changed => changed.claim_to_prepare(tx.user_id, luck),
+    )
+    Created(changed_tray(state, tx.user_id, id, number)).respond()
+  })
+}
+
+fn mark_ready(caller: SignedIn<Text>, request: Request, id: Str, number: Int) -> Response {
+  database.write(request, caller, (state, tx) => {
+    access.require_duty(state, tx.user_id, [:preparer])
+    changes.change_comparison(edit state, id, changed => changed.mark_ready(tx.user_id, number))
+    http.json_of(200, changed_tray(state, tx.user_id, id, number))
+  })
+}
