@@ -3,8 +3,8 @@
 import server/store
 import ./binomial { Significance }
 import ./coffee { Booking, Grams, Kind }
-import ./draw { Codes, Draw }
-import ./order { Order }
+import ./draw { Code, Codes, Draw }
+import ./order { Cup, Order }
 
 pub type TrayCount = Int where 1 <= it <= 500
 pub type Dose = Grams where 0 < it <= 1000
@@ -30,20 +30,38 @@ pub fn Plan.can_find_difference(self) -> Bool {
   binomial.judge(@trays, @trays, @significance).is_different
 }
 
-pub type Stage = preparing | ready
+pub type Stage = preparing | ready | tasting | tasted
 
-data Tray { number: Size, order: Order, codes: Codes, preparer: Text, stage: Stage = :preparing }
+data Tray {
+  number: Size,
+  order: Order,
+  codes: Codes,
+  preparer: Text,
+  stage: Stage = :preparing,
+  taster: Text? = none,
+  pick: Cup? = none,
+}
 
 // A tray is added when a preparer claims it, so a key doesn't exist until it's needed.
 pub type Comparison {
   pub readonly plan: Plan,
   trays: List<Tray> = [],
+  preparers: Set<Text> = Set(),  // everyone who has ever claimed a tray to prepare
+  tasters: Set<Text> = Set(),    // and to taste
   pub readonly is_canceled: Bool = false,
 }
   claim @trays.size <= @plan.trays
   claim every a in Order.all {
     every b in Order.all { uses(@trays, a) <= uses(@trays, b) + 1 }
   }
+  // The orders are balanced, so one key is a clue to the others. That's why a person stays on one
+  // side for the whole comparison, and not just for one tray.
+  claim every person in @preparers { not @tasters.has(person) }
+  claim every tray in @trays {
+    @preparers.has(tray.preparer) and if tray.taster is some(taster) { @tasters.has(taster) }
+  }
+  // Nobody tastes a tray that they prepared.
+  claim every tray in @trays { tray.taster != some(tray.preparer) }
 
 pub Comparison is store.Row, Equal
 
@@ -51,10 +69,10 @@ fn uses(trays: [Tray], wanted: Order) -> Size { trays.count(tray => tray.order =
 
 pub fn Comparison.new(take plan: Plan) -> Comparison { Comparison { plan } }
 
-pub type Status = open | canceled
+pub type Status = open | finished | canceled
 
 pub fn Comparison.status(self) -> Status {
-  if @is_canceled { :canceled } else { :open }
+  if @is_canceled { :canceled } else if @count(:tasted) == @plan.trays { :finished } else { :open }
 }
 
 // How many trays are at this stage.
@@ -62,7 +80,16 @@ pub fn Comparison.count(self, stage: Stage) -> Size { @trays.count(tray => tray.
 
 pub fn Comparison.left_to_prepare(self) -> Int { @plan.trays - @trays.size }
 
-pub type Refusal = closed | nothing_to_prepare | no_such_tray | not_your_tray | wrong_stage
+pub type Refusal =
+  | closed
+  | prepared_here
+  | tasted_here
+  | nothing_to_prepare
+  | nothing_to_taste
+  | no_such_tray
+  | not_your_tray
+  | wrong_stage
+  | no_such_cup
 
 pub fn Comparison.cancel(edit self) {
   if @status() is not :open { fail Refusal.closed }
@@ -74,18 +101,25 @@ pub fn Comparison.follows(self, earlier: Comparison) -> Bool {
   if earlier.status() is not :open { return self == earlier }
   @plan == earlier.plan
     and @trays.size >= earlier.trays.size
-    and every at, tray in earlier.trays { @trays[at].order == tray.order }
+    and @preparers.has_all(earlier.preparers)
+    and @tasters.has_all(earlier.tasters)
+    and every at, tray in earlier.trays {
+      if tray.stage is :tasted { @trays[at] == tray } else { @trays[at].order == tray.order }
+    }
 }
 
 // ## Preparing
 
 // Gives the preparer a tray to set out, and returns its number.
 pub fn Comparison.claim_to_prepare(edit self, preparer: Str, luck: Draw) -> Size {
-  claim succeeds == (old @status() is :open and old @left_to_prepare() > 0)
+  claim succeeds
+    == (old @status() is :open and old @left_to_prepare() > 0 and not (old @tasters).has(preparer))
 
   if @status() is not :open { fail Refusal.closed }
+  if @tasters.has(preparer) { fail Refusal.tasted_here }
   if @trays.size == @plan.trays { fail Refusal.nothing_to_prepare }
   number = @trays.size + 1
+  @preparers.add(preparer)
   @trays.push(Tray { number, order: least_used(@trays, luck), codes: luck.codes, preparer })
   number
 }
@@ -110,24 +144,72 @@ fn Comparison.place_to_change(self, number: Int) -> Size {
   @trays.find_where(tray => tray.number == number) else fail Refusal.no_such_tray
 }
 
-// ## What each person may know
+// ## Tasting
 
-pub data TrayView { number: Size, stage: Stage, codes: Codes, preparer: Text, key: Order? }
+// Gives the taster the first tray that's ready, and returns its number.
+pub fn Comparison.claim_to_taste(edit self, taster: Str) -> Size {
+  claim succeeds
+    == (old @status() is :open and old @count(:ready) > 0 and not (old @preparers).has(taster))
 
-pub fn Comparison.trays_for(self, person: Str) -> List<TrayView> {
-  claim every view in result {
-    if view.key is not none { view.preparer == person }
+  if @status() is not :open { fail Refusal.closed }
+  if @preparers.has(taster) { fail Refusal.prepared_here }
+  at = @trays.find_where(tray => tray.stage == :ready) else fail Refusal.nothing_to_taste
+  @tasters.add(taster)
+  @trays[at] = Tray { ..@trays[at], stage: :tasting, taster }
+  @trays[at].number
+}
+
+// Records which cup the taster thinks is the odd one.
+pub fn Comparison.pick(edit self, taster: Str, number: Int, code: Code) {
+  claim if succeeds {
+    any tray in @trays {
+      tray.number == number
+        and tray.stage is :tasted
+        and tray.taster == some(taster)
+        and tray.pick is some(cup)
+        and tray.codes[cup] == code
+    }
   }
 
-  @trays.map(tray => {
-    Tray { number, stage, codes, preparer, .. } = tray
-    TrayView {
-      number,
-      stage,
-      codes,
-      preparer,
-      key: if preparer == person { tray.order } else { none },
+  at = @place_to_change(number)
+  if @trays[at].taster != some(taster) { fail Refusal.not_your_tray }
+  if @trays[at].stage is not :tasting { fail Refusal.wrong_stage }
+  cup = @trays[at].codes.find(code) else fail Refusal.no_such_cup
+  @trays[at] = Tray { ..@trays[at], stage: :tasted, pick: cup }
+}
+
+// ## What each person may know
+
+pub data TrayView {
+  number: Size,
+  stage: Stage,
+  codes: Codes,
+  preparer: Text,
+  taster: Text?,
+  key: Order?,
+  pick: Cup?,
+}
+
+// Until the comparison has finished, a key is only for its preparer and a pick only for its taster,
+// so nobody can keep a running score.
+pub fn Comparison.trays_for(self, person: Str) -> List<TrayView> {
+  claim if @status() is not :finished {
+    every view in result {
+      (view.key is none
+          or (view.preparer == person and @preparers.has(person) and not @tasters.has(person)))
+        and (view.pick is none or view.taster == some(person))
     }
+  }
+
+  is_finished = @status() is :finished
+  @trays.map(tray => TrayView {
+    number: tray.number,
+    stage: tray.stage,
+    codes: tray.codes,
+    preparer: tray.preparer,
+    taster: tray.taster,
+    key: if is_finished or tray.preparer == person { tray.order } else { none },
+    pick: if is_finished or tray.taster == some(person) { tray.pick } else { none },
   })
 }
 

@@ -46,3 +46,14 @@ test "a later comparison can't drop a tray or change its order" {
   expect earlier.follows(planned(6))
   expect not planned(6).follows(earlier) and not other.follows(earlier)
 }
+
+test "a later comparison can't change a pick" {
+  var claimed = planned(6)
+  claimed.mark_ready("pia", claimed.claim_to_prepare("pia", luck_of(0)))
+  number = claimed.claim_to_taste("tito")
+  var first = copy claimed, second = copy claimed
+  first.pick("tito", number, 101)
+  second.pick("tito", number, 202)
+  expect first.follows(claimed)
+  expect not second.follows(first) and not claimed.follows(first)
+}

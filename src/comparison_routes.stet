@@ -18,7 +18,7 @@ pub fn add_routes(edit router: http.Router<Text>) {
   router.write("POST /comparisons/:id/cancel", cancel)
 }
 
-data Progress is Json { to_prepare: Int, preparing: Int, ready: Int }
+data Progress is Json { to_prepare: Int, preparing: Int, ready: Int, tasting: Int, tasted: Int }
 
 data ComparisonReply is Json {
   id: Text,
@@ -45,6 +45,8 @@ fn reply_for(id: Str, shown: Comparison) -> ComparisonReply {
       to_prepare: shown.left_to_prepare(),
       preparing: shown.count(:preparing),
       ready: shown.count(:ready),
+      tasting: shown.count(:tasting),
+      tasted: shown.count(:tasted),
     },
   }
 }

@@ -207,3 +207,89 @@ test "preparers who claim at once get different trays, and no more than were pla
     expect trays.map(key_of).sorted() == ["dds", "dsd", "dss", "sdd", "sds", "ssd"]
   })
 }
+
+// ## Tasting
+
+// Ana has planned the comparison at `path`, which Pia may prepare and Tito may taste.
+data Lab { ana: TestClient, pia: TestClient, tito: TestClient, lots: Lots, path: Text }
+
+fn open_lab(trays: Int) -> Lab {
+  ana = hire("ana", ["buyer"])
+  lots = add_lots(ana, 1000)
+  (pia, tito) = (hire("pia", ["preparer", "taster"]), hire("tito", ["preparer", "taster"]))
+  Lab { ana, pia, tito, lots, path: plan(ana, lots, trays) }
+}
+
+// Claims a tray and marks it ready. The reply has its key.
+fn set_out(preparer: TestClient, path: Str) -> Reply {
+  preparer.post("{path}/trays/{preparer.post("{path}/prepare", "").int_at("number")}/ready", "")
+}
+
+fn pick(taster: TestClient, path: Str, tray: Reply, code: Int) -> Reply {
+  body = json.object().put("code", code).finish()
+  taster.post("{path}/trays/{tray.int_at("number")}/pick", body)
+}
+
+test "a taster gets only the codes, and picks once" with scenarios {
+  with_server(() => {
+    Lab { ana, pia, tito, path, .. } = open_lab(3)
+    _ = pia.post("{path}/prepare", "")
+    expect refusal(tito.post("{path}/taste", "")) == "409 nothing_to_taste"
+    prepared = set_out(pia, path)
+    expect refusal(ana.post("{path}/taste", "")) == "403 not_your_duty"
+
+    tray = tito.post("{path}/taste", "")
+    codes = [0, 1, 2].map(cup => tray.int_at("cups.{cup}.code"))
+    expect codes == [0, 1, 2].map(cup => prepared.int_at("cups.{cup}.code"))
+    stray = [100, 101, 102, 103].first_where(code => not codes.has(code)) else panic("one is free")
+    expect refusal(pick(tito, path, tray, stray)) == "400 no_such_cup"
+    expect refusal(pick(pia, path, tray, codes[0])) == "403 not_your_tray"
+
+    picked = pick(tito, path, tray, codes[1])
+    expect picked.int_at("picked_code") == codes[1]
+    expect refusal(pick(tito, path, tray, codes[0])) == "409 wrong_stage"
+    for reply in [tray, picked, tito.get("{path}/trays"), ana.get("{path}/trays")] {
+      expect not reply.contains("odd_code") and not reply.contains("kind")
+    }
+  })
+}
+
+test "each person stays on one side of a comparison, and may swap in the next" with scenarios {
+  with_server(() => {
+    Lab { ana, pia, tito, lots, path } = open_lab(6)
+    _ = set_out(pia, path)
+    expect refusal(pia.post("{path}/taste", "")) == "403 prepared_here"
+    expect tito.post("{path}/taste", "").status() == 200
+    expect refusal(tito.post("{path}/prepare", "")) == "403 tasted_here"
+
+    // Not even a tray that someone else has set out.
+    _ = set_out(hire("pedro", ["preparer"]), path)
+    expect refusal(pia.post("{path}/taste", "")) == "403 prepared_here"
+
+    next = plan(ana, lots, 6)
+    _ = set_out(tito, next)
+    expect pia.post("{next}/taste", "").status() == 200
+  })
+}
+
+test "two tasters can't both get one tray" with scenarios {
+  with_server(() => {
+    lab = open_lab(3)
+    _ = set_out(lab.pia, lab.path)
+    tasters = [lab.tito, hire("tere", ["taster"])]
+    replies =
+      simulate(only: [], () => tasks.map_index(2, i => tasters[i].post("{lab.path}/taste", "")))
+    expect replies.map(reply => reply.status()).sorted() == [200, 409]
+  })
+}
+
+test "nobody gets on both sides by asking for both at once" with scenarios {
+  with_server(() => {
+    lab = open_lab(3)
+    _ = set_out(lab.pia, lab.path)
+    steps = ["prepare", "taste"]
+    replies =
+      simulate(only: [], () => tasks.map_index(2, i => lab.tito.post("{lab.path}/{steps[i]}", "")))
+    expect replies.map(reply => reply.status()) is [201, 403] | [403, 200]
+  })
+}

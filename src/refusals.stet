@@ -21,6 +21,10 @@ pub fn of_comparison(reason: comparison.Refusal) -> error.Error {
   match reason {
     :closed => error.conflict("This comparison is finished or canceled.", "closed")
     :nothing_to_prepare => error.conflict("Every tray has been claimed.", "nothing_to_prepare")
+    :nothing_to_taste => error.conflict("No tray is ready.", "nothing_to_taste")
+    :prepared_here => error.forbidden("You've prepared for this comparison.", "prepared_here")
+    :tasted_here => error.forbidden("You've tasted in this comparison.", "tasted_here")
+    :no_such_cup => error.bad_request("No cup on this tray has that code.", "no_such_cup")
     :no_such_tray => error.not_found()
     :not_your_tray => error.forbidden("You aren't holding that tray.", "not_your_tray")
     :wrong_stage => error.conflict("That tray is past this step.", "wrong_stage")

@@ -15,12 +15,22 @@ pub fn add_routes(edit router: http.Router<Text>) {
   router.read("GET /comparisons/:id/trays", list)
   router.write("POST /comparisons/:id/prepare", claim_to_prepare)
   router.write("POST /comparisons/:id/trays/:number/ready", mark_ready)
+  router.write("POST /comparisons/:id/taste", claim_to_taste)
+  router.write("POST /comparisons/:id/trays/:number/pick", pick)
 }
 
 // A cup has `kind`, `coffee` and `grams` only for those who may know the key.
 data CupReply is Json { code: Code, kind: Kind? = none, coffee: Text? = none, grams: Grams? = none }
 
-data TrayReply is Json { number: Int, stage: Text, cups: List<CupReply>, preparer: Text }
+data TrayReply is Json {
+  number: Int,
+  stage: Text,
+  cups: List<CupReply>,
+  preparer: Text,
+  taster: Text?,
+  odd_code: Code?,
+  picked_code: Code?,
+}
 
 fn reply_for(state: State, shown: Comparison, tray: TrayView) -> TrayReply {
   places: List<Cup> = [0, 1, 2]
@@ -36,6 +46,9 @@ fn reply_for(state: State, shown: Comparison, tray: TrayView) -> TrayReply {
     stage: tray.stage.name,
     cups,
     preparer: name_of(state, tray.preparer),
+    taster: tray.taster.map(taster => name_of(state, taster)),
+    odd_code: tray.key.map(key => tray.codes[key.odd_cup]),
+    picked_code: tray.pick.map(cup => tray.codes[cup]),
   }
 }
 
@@ -81,6 +94,25 @@ fn mark_ready(caller: SignedIn<Text>, request: Request, id: Str, number: Int) ->
   database.write(request, caller, (state, tx) => {
     access.require_duty(state, tx.user_id, [:preparer])
     changes.change_comparison(edit state, id, changed => changed.mark_ready(tx.user_id, number))
+    http.json_of(200, changed_tray(state, tx.user_id, id, number))
+  })
+}
+
+fn claim_to_taste(caller: SignedIn<Text>, request: Request, id: Str) -> Response {
+  database.write(request, caller, (state, tx) => {
+    access.require_duty(state, tx.user_id, [:taster])
+    number =
+      changes.change_comparison(edit state, id, changed => changed.claim_to_taste(tx.user_id))
+    http.json_of(200, changed_tray(state, tx.user_id, id, number))
+  })
+}
+
+data Pick is Json { code: Code }
+
+fn pick(caller: SignedIn<Text>, request: Request, id: Str, number: Int, odd: Pick) -> Response {
+  database.write(request, caller, (state, tx) => {
+    access.require_duty(state, tx.user_id, [:taster])
+    changes.change_comparison(edit state, id, changed => changed.pick(tx.user_id, number, odd.code))
     http.json_of(200, changed_tray(state, tx.user_id, id, number))
   })
 }
