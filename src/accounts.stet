@@ -6,10 +6,12 @@ import server/http { Anyone, NoLimit, Request, Response, SignedIn, Staff }
 import server/members
 import server/verbs { Verbs }
 import ./paging
+import ./session { TrayId }
 import ./state { database, Duty, Person }
 
 pub fn add_routes(edit router: http.Router<Text>) {
   router.write("POST /logout", log_out)
+  router.read("GET /me", show_me)
   router.read("GET /people", list_people)
   router.write("PUT /people/:id/duties", set_duties)
 
@@ -31,6 +33,26 @@ fn log_in(_: Anyone<NoLimit>, request: Request) -> Response {
 
 fn log_out(caller: SignedIn<Text>, request: Request) -> Response {
   members.log_out(request, caller, database)
+}
+
+data MeReply is Json {
+  id: Text,
+  duties: List<Duty>,
+  session_trays_left: Int,
+  rest_ends: Moment?,
+  holding: TrayId?,
+}
+
+fn show_me(caller: SignedIn<Text>) -> MeReply {
+  (state, now) = (database.state(), Clock.now())
+  current = state.session_of(caller.id)
+  MeReply {
+    id: caller.id,
+    duties: state.duties_of(caller.id),
+    session_trays_left: session.max_trays - current.trays_at(now),
+    rest_ends: current.rest_ends(now),
+    holding: current.holding,
+  }
 }
 
 data PersonReply is Json { id: Text, name: Text, duties: List<Duty> }

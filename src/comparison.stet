@@ -178,6 +178,12 @@ pub fn Comparison.pick(edit self, taster: Str, number: Int, code: Code) {
   @trays[at] = Tray { ..@trays[at], stage: :tasted, pick: cup }
 }
 
+// The taster and the number of each tray that someone is tasting now.
+pub fn Comparison.held_trays(self) -> List<(Text, Size)> {
+  if @status() is not :open { return [] }
+  @trays.filter(tray => tray.stage == :tasting).filter_map(tray => (try tray.taster, tray.number))
+}
+
 // ## What each person may know
 
 pub data TrayView {

@@ -101,7 +101,7 @@ fn create(caller: SignedIn<Text>, request: Request, new: NewComparison) -> Respo
 fn cancel(caller: SignedIn<Text>, request: Request, id: Str) -> Response {
   database.write(request, caller, (state, tx) => {
     access.require_duty(state, tx.user_id, [:buyer])
-    reply = changes.change_comparison(edit state, id, changed => {
+    reply = changes.change_comparison(edit state, id, tx.now, changed => {
       changed.cancel()
       reply_for(id, changed)
     })

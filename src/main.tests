@@ -1,7 +1,7 @@
 // These tests run the real server on a simulated network, disk and clock.
 import json
 import tasks
-import server/scenarios { Reply, TestClient, anonymous, as_user, kill, start }
+import server/scenarios { Reply, TestClient, anonymous, as_user, kill, move_clock, start }
 
 fn with_server(scene: fn()) {
   scenarios.run(main, settings: ["ADMIN_NAME=admin", "ADMIN_PASSWORD=admin password"], scene)
@@ -291,5 +291,54 @@ test "nobody gets on both sides by asking for both at once" with scenarios {
     replies =
       simulate(only: [], () => tasks.map_index(2, i => lab.tito.post("{lab.path}/{steps[i]}", "")))
     expect replies.map(reply => reply.status()) is [201, 403] | [403, 200]
+  })
+}
+
+// ## Sessions
+
+// Claims a tray and picks its first cup.
+fn guess(taster: TestClient, path: Str) {
+  tray = taster.post("{path}/taste", "")
+  expect pick(taster, path, tray, tray.int_at("cups.0.code")).status() == 200
+}
+
+test "a taster rests for an hour after six trays, in whichever comparisons" with scenarios {
+  with_server(() => {
+    Lab { ana, pia, tito, lots, path } = open_lab(6)
+    other = plan(ana, lots, 6)
+    for _ in 0..4 { _ = [set_out(pia, path), set_out(pia, other)] }
+    for each_path in [path, other, path, other, path] { guess(tito, each_path) }
+    expect tito.get("/me").int_at("session_trays_left") == 1
+
+    // Holding the sixth tray for two hours isn't a rest.
+    sixth = tito.post("{other}/taste", "")
+    move_clock(2h)
+    expect pick(tito, other, sixth, sixth.int_at("cups.0.code")).status() == 200
+    move_clock(59m)
+    kill()
+    start([])
+    expect refusal(tito.post("{path}/taste", "")) == "409 needs_rest"
+    expect tito.get("/me").text_at("rest_ends").starts_with("2027-03-01T12:00")
+    expect ana.get(path).int_at("progress.ready") == 1
+
+    move_clock(1m)
+    expect tito.get("/me").int_at("session_trays_left") == 6
+    guess(tito, path)
+  })
+}
+
+test "a taster holds one tray at a time, and canceling frees them" with scenarios {
+  with_server(() => {
+    Lab { ana, pia, tito, lots, path } = open_lab(6)
+    paths = [path, path, plan(ana, lots, 6)]
+    for each_path in paths { _ = set_out(pia, each_path) }
+    replies = simulate(only: [], () => tasks.map_index(3, i => tito.post("{paths[i]}/taste", "")))
+    expect replies.filter(reply => reply.status() != 200).map(refusal)
+      == ["409 already_tasting", "409 already_tasting"]
+
+    held = "/comparisons/{tito.get("/me").text_at("holding.comparison_id")}"
+    expect ana.post("{held}/cancel", "").status() == 200
+    guess(tito, if held == path { paths[2] } else { path })
+    expect tito.get("/me").int_at("session_trays_left") == 4
   })
 }

@@ -2,6 +2,7 @@
 import error
 import ./coffee { Kind, StockError }
 import ./comparison
+import ./session
 
 pub fn of_stock(reason: StockError) -> error.Error {
   match reason {
@@ -28,5 +29,12 @@ pub fn of_comparison(reason: comparison.Refusal) -> error.Error {
     :no_such_tray => error.not_found()
     :not_your_tray => error.forbidden("You aren't holding that tray.", "not_your_tray")
     :wrong_stage => error.conflict("That tray is past this step.", "wrong_stage")
+  }
+}
+
+pub fn of_session(reason: session.Refusal) -> error.Error {
+  match reason {
+    :already_tasting => error.conflict("Finish the tray that you have first.", "already_tasting")
+    :needs_rest => error.conflict("Your session is full, so rest for an hour.", "needs_rest")
   }
 }

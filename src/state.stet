@@ -3,6 +3,7 @@ import server/saved_state { Tx }
 import server/store
 import ./coffee { Coffee, Kind }
 import ./comparison { Comparison }
+import ./session { Session, TrayId }
 
 pub type Duty = buyer | preparer | taster
 
@@ -19,6 +20,7 @@ pub type State {
   pub people: store.Table<Text, Person> = store.Table(),  // by member id
   pub coffees: store.Table<Text, Coffee> = store.Table(),
   pub comparisons: store.Table<Text, Comparison, store.InMemory, ComparisonIndexes> = store.Table(),
+  pub sessions: store.Table<Text, Session> = store.Table(),  // by member id
 }
 
 pub State is store.Tables
@@ -30,12 +32,14 @@ pub fn State.duties_of(self, member_id: Str) -> List<Duty> {
   @people.get(member_id)?.duties else []
 }
 
+pub fn State.session_of(self, member_id: Str) -> Session { @sessions.get(member_id) else Session() }
+
 pub State is saved_state.Stored {
   keeps_members = true
 
   fn rules(before: State, after: State, edit tx: Tx) {
     // A new table won't compile until it's listed here.
-    State { people, coffees, comparisons } = after
+    State { people, coffees, comparisons, sessions: _ } = after
 
     set_by_admin = people.all_changes(before.people, (_, _, _) => tx.role >= admin_role)
     tx.guard_rule("only the admin gives out duties", set_by_admin)
@@ -63,6 +67,14 @@ pub State is saved_state.Stored {
 
     grams_add_up = Kind.all.all(kind => bookings_add_up(before, after, kind))
     tx.guard_rule("a coffee's grams are those that its comparisons have booked", grams_add_up)
+
+    is_counted = comparisons.all_changes(before.comparisons, (id, _, now) => {
+      (now?.held_trays() else []).all(((taster, number)) => {
+        after.session_of(taster).holding == TrayId { comparison_id: id, number }
+      })
+    })
+
+    tx.guard_rule("a tray that's being tasted counts toward a session", is_counted)
   }
 }
 

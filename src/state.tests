@@ -2,6 +2,7 @@
 // would notice if a rule were weakened or removed.
 import ./changes
 import ./comparison { Plan }
+import ./draw
 
 // Returns the name of the rule that stops `user_id` from making this edit, or "" if none does.
 fn broken_rule(before: State, user_id: Str, make_edit: fn(edit State)) -> Text {
@@ -45,7 +46,7 @@ fn planned() -> State {
 }
 
 fn cancel(edit state: State) {
-  changes.change_comparison(edit state, "first", row => row.cancel())
+  changes.change_comparison(edit state, "first", Moment.epoch(), row => row.cancel())
 }
 
 test "only a buyer plans or cancels a comparison" {
@@ -79,4 +80,14 @@ test "a coffee's grams are those that its comparisons have booked" {
   expect broken_rule(planned(), "ana", state => {
     _ = state.coffees.update(id, stock => stock.rebook(coffee.Booking {}, stray))
   }) == rule
+}
+
+test "a tray that's being tasted counts toward a session" {
+  luck = draw.Draw { choice: 0, codes: [101, 202, 303] }
+  expect broken_rule(planned(), "tito", state => {
+    _ = state.comparisons.update("first", row => {
+      row.mark_ready("pia", row.claim_to_prepare("pia", luck))
+      _ = row.claim_to_taste("tito")
+    })
+  }) == "a tray that's being tasted counts toward a session"
 }

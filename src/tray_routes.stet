@@ -84,6 +84,7 @@ fn claim_to_prepare(caller: SignedIn<Text>, request: Request, id: Str) -> Respon
     number = changes.change_comparison(
       edit state,
       id,
+      tx.now,
       changed => changed.claim_to_prepare(tx.user_id, luck),
     )
     Created(changed_tray(state, tx.user_id, id, number)).respond()
@@ -93,7 +94,12 @@ fn claim_to_prepare(caller: SignedIn<Text>, request: Request, id: Str) -> Respon
 fn mark_ready(caller: SignedIn<Text>, request: Request, id: Str, number: Int) -> Response {
   database.write(request, caller, (state, tx) => {
     access.require_duty(state, tx.user_id, [:preparer])
-    changes.change_comparison(edit state, id, changed => changed.mark_ready(tx.user_id, number))
+    changes.change_comparison(
+      edit state,
+      id,
+      tx.now,
+      changed => changed.mark_ready(tx.user_id, number),
+    )
     http.json_of(200, changed_tray(state, tx.user_id, id, number))
   })
 }
@@ -101,8 +107,12 @@ fn mark_ready(caller: SignedIn<Text>, request: Request, id: Str, number: Int) ->
 fn claim_to_taste(caller: SignedIn<Text>, request: Request, id: Str) -> Response {
   database.write(request, caller, (state, tx) => {
     access.require_duty(state, tx.user_id, [:taster])
-    number =
-      changes.change_comparison(edit state, id, changed => changed.claim_to_taste(tx.user_id))
+    number = changes.change_comparison(
+      edit state,
+      id,
+      tx.now,
+      changed => changed.claim_to_taste(tx.user_id),
+    )
     http.json_of(200, changed_tray(state, tx.user_id, id, number))
   })
 }
@@ -112,7 +122,12 @@ data Pick is Json { code: Code }
 fn pick(caller: SignedIn<Text>, request: Request, id: Str, number: Int, odd: Pick) -> Response {
   database.write(request, caller, (state, tx) => {
     access.require_duty(state, tx.user_id, [:taster])
-    changes.change_comparison(edit state, id, changed => changed.pick(tx.user_id, number, odd.code))
+    changes.change_comparison(
+      edit state,
+      id,
+      tx.now,
+      changed => changed.pick(tx.user_id, number, odd.code),
+    )
     http.json_of(200, changed_tray(state, tx.user_id, id, number))
   })
 }
