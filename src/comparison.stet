@@ -1,7 +1,7 @@
 // One comparison of a delivery with its sample. Its trays are private to this module, so the rest
 // of the program sees a key only through `trays_for`.
 import server/store
-import ./binomial { Significance }
+import ./binomial { Significance, Verdict }
 import ./coffee { Booking, Grams, Kind }
 import ./draw { Code, Codes, Draw }
 import ./order { Cup, Order }
@@ -182,6 +182,30 @@ pub fn Comparison.pick(edit self, taster: Str, number: Int, code: Code) {
 pub fn Comparison.held_trays(self) -> List<(Text, Size)> {
   if @status() is not :open { return [] }
   @trays.filter(tray => tray.stage == :tasting).filter_map(tray => (try tray.taster, tray.number))
+}
+
+// ## The verdict
+
+pub fn Comparison.verdict(self) -> Verdict? {
+  claim (result is not none)
+    == (not @is_canceled
+      and @trays.size == @plan.trays
+      and every tray in @trays { tray.stage is :tasted })
+  claim if result is some(verdict) {
+    verdict.trays == @plan.trays
+      and verdict.correct == @trays.count(tray => found_odd_cup(tray))
+      and verdict.is_different
+        == binomial.beats_guessing(@plan.trays, verdict.correct, @plan.significance)
+  }
+
+  if @status() is not :finished { return none }
+  correct = @trays.count(tray => tray.pick == tray.order.odd_cup)
+  binomial.judge(@plan.trays, correct, @plan.significance)
+}
+
+// Whether the two cups that the taster left are alike.
+spec fn found_odd_cup(tray: Tray) -> Bool {
+  tray.pick is some(cup) and tray.order.kind_in((cup + 1) % 3) == tray.order.kind_in((cup + 2) % 3)
 }
 
 // ## What each person may know

@@ -4,7 +4,7 @@ import json { Json }
 import server/http { Created, Reply, Request, Response, SignedIn }
 import server/verbs { Verbs }
 import ./access
-import ./binomial { Significance }
+import ./binomial { Significance, Verdict }
 import ./changes
 import ./coffee { Grams }
 import ./comparison { Comparison, Dose, Plan, Status, TrayCount }
@@ -20,6 +20,27 @@ pub fn add_routes(edit router: http.Router<Text>) {
 
 data Progress is Json { to_prepare: Int, preparing: Int, ready: Int, tasting: Int, tasted: Int }
 
+type Finding = different | no_difference_found
+
+// The counts are decimal text, since most JSON readers would round such long numbers.
+data VerdictReply is Json {
+  finding: Finding,
+  correct: Int,
+  ways_as_good: Text,
+  all_ways: Text,
+  p_value: F64,
+}
+
+fn verdict_reply(verdict: Verdict) -> VerdictReply {
+  VerdictReply {
+    finding: if verdict.is_different { :different } else { :no_difference_found },
+    correct: verdict.correct,
+    ways_as_good: verdict.ways_as_good.decimal(),
+    all_ways: verdict.all_ways.decimal(),
+    p_value: verdict.p_value(),
+  }
+}
+
 data ComparisonReply is Json {
   id: Text,
   status: Status,
@@ -29,6 +50,7 @@ data ComparisonReply is Json {
   grams_per_cup: Grams,
   significance: Significance,
   progress: Progress,
+  verdict: VerdictReply?,
 }
 
 fn reply_for(id: Str, shown: Comparison) -> ComparisonReply {
@@ -48,6 +70,7 @@ fn reply_for(id: Str, shown: Comparison) -> ComparisonReply {
       tasting: shown.count(:tasting),
       tasted: shown.count(:tasted),
     },
+    verdict: shown.verdict().map(verdict_reply),
   }
 }
 

@@ -2,6 +2,7 @@
 import json
 import tasks
 import server/scenarios { Reply, TestClient, anonymous, as_user, kill, move_clock, start }
+import server/two_worlds
 
 fn with_server(scene: fn()) {
   scenarios.run(main, settings: ["ADMIN_NAME=admin", "ADMIN_PASSWORD=admin password"], scene)
@@ -340,5 +341,71 @@ test "a taster holds one tray at a time, and canceling frees them" with scenario
     expect ana.post("{held}/cancel", "").status() == 200
     guess(tito, if held == path { paths[2] } else { path })
     expect tito.get("/me").int_at("session_trays_left") == 4
+  })
+}
+
+// ## The verdict
+
+// Takes one tray from start to end, with the right pick or a wrong one. Returns the last reply.
+fn Lab.run_tray(self, is_right: Bool) -> Reply {
+  prepared = set_out(@pia, @path)
+  codes = [0, 1, 2].map(cup => prepared.int_at("cups.{cup}.code"))
+  key = key_of(prepared)
+  cup = [0, 1, 2].find_where(at => (key.bytes.count(kind => kind == key[at]) == 1) == is_right)
+    else panic("two cups are alike and one isn't")
+  pick(@tito, @path, @tito.post("{@path}/taste", ""), codes[cup])
+}
+
+test "five of six is a difference and four isn't, and neither is told early" with scenarios {
+  (correct, finding, ways) = each((5, "different", "13"), (4, "no_difference_found", "73"))
+  with_server(() => {
+    lab = open_lab(6)
+    for tray in 0..6 {
+      expect not lab.ana.get(lab.path).contains("verdict")
+      expect stock_of(lab.ana, lab.lots.sample) == "910.00 90.00 0.00"
+      expect lab.run_tray(is_right: tray < correct).status() == 200
+    }
+
+    finished = lab.ana.get(lab.path)
+    expect finished.text_at("status") == "finished"
+    expect finished.text_at("verdict.finding") == finding
+    expect finished.int_at("verdict.correct") == correct
+    expect finished.text_at("verdict.ways_as_good") == ways
+    expect finished.text_at("verdict.all_ways") == "729"
+    expect stock_of(lab.ana, lab.lots.sample) == "910.00 0.00 90.00"
+    expect refusal(lab.ana.post("{lab.path}/cancel", "")) == "409 closed"
+
+    // The keys and picks are now open to checking.
+    trays = lab.ana.get("{lab.path}/trays")
+    expect trays.int_at("trays.0.odd_code") == trays.int_at("trays.0.picked_code")
+    expect trays.int_at("trays.5.odd_code") != trays.int_at("trays.5.picked_code")
+  })
+}
+
+test "canceling a winning streak gives no verdict, and shows no keys" with scenarios {
+  with_server(() => {
+    lab = open_lab(6)
+    for _ in 0..5 { _ = lab.run_tray(is_right: true) }
+    expect not lab.ana.post("{lab.path}/cancel", "").contains("verdict")
+    trays = lab.ana.get("{lab.path}/trays")
+    expect trays.int_at("trays.size") == 5
+    expect not trays.contains("odd_code") and not trays.contains("picked_code")
+  })
+}
+
+test "nobody can tell whether a pick was right before the end" with scenarios {
+  two_worlds.run(with_server, worlds => {
+    Lab { ana, pia, tito, path, .. } = open_lab(3)
+    prepared = set_out(pia, path)
+    tray = tito.post("{path}/taste", "")
+    odd = prepared.int_at("odd_code")
+    other =
+      tray.int_at(if tray.int_at("cups.0.code") == odd { "cups.1.code" } else { "cups.0.code" })
+    _ = worlds.secretly_either(
+      owner: tito,
+      outsiders: [ana, pia],
+      () => pick(tito, path, tray, odd),
+      () => pick(tito, path, tray, other),
+    )
   })
 }
