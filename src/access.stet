@@ -12,7 +12,7 @@ pub fn require_duty(state: State, member_id: Str, allowed: [Duty]) {
 
 // A buyer follows every tray, and anyone else just their own.
 pub fn listed_trays(state: State, member_id: Str, shown: Comparison) -> List<TrayView> {
-  is_buyer = state.duties_of(member_id).has(:buyer)
+  is_buyer = state.is_buyer(member_id)
   shown.trays_for(member_id)
     .filter(tray => is_buyer or tray.preparer == member_id or tray.taster == some(member_id))
 }

@@ -30,7 +30,7 @@ pub fn Plan.can_find_difference(self) -> Bool {
   binomial.judge(@trays, @trays, @significance).is_different
 }
 
-pub type Stage = preparing | ready | tasting | tasted
+pub type Stage = preparing | ready | tasting | tasted | discarded
 
 data Tray {
   number: Size,
@@ -42,10 +42,12 @@ data Tray {
   pick: Cup? = none,
 }
 
-// A tray is added when a preparer claims it, so a key doesn't exist until it's needed.
+// A tray is added when a preparer claims it, so a key doesn't exist until it's needed. The
+// remake of a discarded tray takes its place and its order, which keeps the balance.
 pub type Comparison {
   pub readonly plan: Plan,
   trays: List<Tray> = [],
+  replaced: List<Order> = [],    // the orders of discarded trays that have been remade
   preparers: Set<Text> = Set(),  // everyone who has ever claimed a tray to prepare
   tasters: Set<Text> = Set(),    // and to taste
   pub readonly is_canceled: Bool = false,
@@ -78,7 +80,8 @@ pub fn Comparison.status(self) -> Status {
 // How many trays are at this stage.
 pub fn Comparison.count(self, stage: Stage) -> Size { @trays.count(tray => tray.stage == stage) }
 
-pub fn Comparison.left_to_prepare(self) -> Int { @plan.trays - @trays.size }
+pub fn Comparison.left_to_prepare(self) -> Int { @plan.trays - @trays.size + @count(:discarded) }
+pub fn Comparison.discards(self) -> Int { @replaced.size + @count(:discarded) }
 
 pub type Refusal =
   | closed
@@ -117,10 +120,18 @@ pub fn Comparison.claim_to_prepare(edit self, preparer: Str, luck: Draw) -> Size
 
   if @status() is not :open { fail Refusal.closed }
   if @tasters.has(preparer) { fail Refusal.tasted_here }
-  if @trays.size == @plan.trays { fail Refusal.nothing_to_prepare }
-  number = @trays.size + 1
+  number = @trays.size + @replaced.size + 1
+
+  // Remakes come last, so that one which is short of coffee holds nothing else up.
+  if @trays.size < @plan.trays {
+    @trays.push(Tray { number, order: least_used(@trays, luck), codes: luck.codes, preparer })
+  } else {
+    at = @trays.find_where(tray => tray.stage == :discarded) else fail Refusal.nothing_to_prepare
+    @replaced.push(@trays[at].order)
+    @trays[at] = Tray { number, order: @trays[at].order, codes: luck.codes, preparer }
+  }
+
   @preparers.add(preparer)
-  @trays.push(Tray { number, order: least_used(@trays, luck), codes: luck.codes, preparer })
   number
 }
 
@@ -136,6 +147,16 @@ pub fn Comparison.mark_ready(edit self, preparer: Str, number: Int) {
   if @trays[at].preparer != preparer { fail Refusal.not_your_tray }
   if @trays[at].stage is not :preparing { fail Refusal.wrong_stage }
   @trays[at].stage = :ready
+}
+
+// Gives up on a tray that was spilled or abandoned, so that it can be made again. Whoever has it
+// may do that, and so may a buyer.
+pub fn Comparison.discard(edit self, person: Str, is_buyer: Bool, number: Int) {
+  at = @place_to_change(number)
+  holder = @trays[at].taster else @trays[at].preparer
+  if not is_buyer and holder != person { fail Refusal.not_your_tray }
+  if @trays[at].stage is :tasted | :discarded { fail Refusal.wrong_stage }
+  @trays[at].stage = :discarded
 }
 
 // Where a tray is in the list. It fails if the comparison can no longer change.
@@ -256,13 +277,13 @@ pub fn Comparison.booking(self, kind: Kind) -> Booking {
   }
 }
 
-fn Comparison.cups_set_aside(self) -> Int { order.most_cups_for(@plan.trays) }
+fn Comparison.cups_set_aside(self) -> Int { order.most_cups_for(@plan.trays) + 2 * @replaced.size }
 
 fn Comparison.cups_poured(self, kind: Kind) -> Int {
   claim 0 <= result <= @cups_set_aside()
 
   proof cups_by_order(@trays, kind)
-  @trays.sum(tray => tray.order.cups_of(kind))
+  @trays.sum(tray => tray.order.cups_of(kind)) + @replaced.sum(wasted => wasted.cups_of(kind))
 }
 
 proof fn cups_by_order(trays: [Tray], kind: Kind) {

@@ -18,7 +18,14 @@ pub fn add_routes(edit router: http.Router<Text>) {
   router.write("POST /comparisons/:id/cancel", cancel)
 }
 
-data Progress is Json { to_prepare: Int, preparing: Int, ready: Int, tasting: Int, tasted: Int }
+data Progress is Json {
+  to_prepare: Int,
+  preparing: Int,
+  ready: Int,
+  tasting: Int,
+  tasted: Int,
+  discarded: Int,
+}
 
 type Finding = different | no_difference_found
 
@@ -69,6 +76,7 @@ fn reply_for(id: Str, shown: Comparison) -> ComparisonReply {
       ready: shown.count(:ready),
       tasting: shown.count(:tasting),
       tasted: shown.count(:tasted),
+      discarded: shown.discards(),
     },
     verdict: shown.verdict().map(verdict_reply),
   }

@@ -409,3 +409,50 @@ test "nobody can tell whether a pick was right before the end" with scenarios {
     )
   })
 }
+
+// ## Discarding
+
+test "a discarded tray is remade in the same order, with more coffee" with scenarios {
+  with_server(() => {
+    lab = open_lab(6)
+    Lab { ana, pia, tito, lots, path } = lab
+    spilled = set_out(pia, path)
+    expect refusal(tito.post("{path}/trays/1/discard", "")) == "403 not_your_tray"
+    expect pia.post("{path}/trays/1/discard", "").text_at("stage") == "discarded"
+    expect refusal(pia.post("{path}/trays/1/discard", "")) == "409 wrong_stage"
+    expect refusal(tito.post("{path}/taste", "")) == "409 nothing_to_taste"
+
+    // The other trays go ahead, though there's no coffee to spare for the remake.
+    stock = "/coffees/{lots.sample}/adjustments"
+    expect ana.post(stock, `{"grams":-910}`).status() == 200
+    for _ in 0..5 { _ = lab.run_tray(is_right: true) }
+    expect refusal(ana.post("{path}/trays/2/discard", "")) == "409 wrong_stage"
+    expect ana.get(path).text_at("status") == "open"
+    expect refusal(pia.post("{path}/prepare", "")) == "409 not_enough_coffee"
+
+    expect ana.post(stock, `{"grams":20}`).status() == 200
+    remake = set_out(pia, path)
+    expect remake.int_at("number") == 7 and key_of(remake) == key_of(spilled)
+    expect stock_of(ana, lots.sample) == "0.00 110.00 0.00"
+    guess(tito, path)
+    expect ana.get(path).text_at("status") == "finished"
+    expect ana.get(path).int_at("progress.discarded") == 1
+    wasted = 10 * key_of(spilled).count("s")
+    expect stock_of(ana, lots.sample) == "{20 - wasted}.00 0.00 {90 + wasted}.00"
+  })
+}
+
+test "a buyer can discard an abandoned tray, which still counts for its taster" with scenarios {
+  with_server(() => {
+    Lab { ana, pia, tito, path, .. } = open_lab(3)
+    _ = set_out(pia, path)
+    tray = tito.post("{path}/taste", "")
+    expect refusal(pia.post("{path}/trays/1/discard", "")) == "403 not_your_tray"
+    discarded = ana.post("{path}/trays/1/discard", "")
+    expect discarded.status() == 200 and not discarded.contains("odd_code")
+    expect refusal(pick(tito, path, tray, tray.int_at("cups.0.code"))) == "409 wrong_stage"
+    expect tito.get("/me").int_at("session_trays_left") == 5
+    expect not tito.get("/me").contains("holding")
+    expect refusal(tito.post("{path}/prepare", "")) == "403 tasted_here"
+  })
+}

@@ -32,6 +32,8 @@ pub fn State.duties_of(self, member_id: Str) -> List<Duty> {
   @people.get(member_id)?.duties else []
 }
 
+pub fn State.is_buyer(self, member_id: Str) -> Bool { @duties_of(member_id).has(:buyer) }
+
 pub fn State.session_of(self, member_id: Str) -> Session { @sessions.get(member_id) else Session() }
 
 pub State is saved_state.Stored {
@@ -44,7 +46,7 @@ pub State is saved_state.Stored {
     set_by_admin = people.all_changes(before.people, (_, _, _) => tx.role >= admin_role)
     tx.guard_rule("only the admin gives out duties", set_by_admin)
 
-    is_buyer = before.duties_of(tx.user_id).has(:buyer)
+    is_buyer = before.is_buyer(tx.user_id)
     stocked_by_buyer = coffees.all_changes(before.coffees, (_, was, now) => {
       is_buyer or was?.received == now?.received
     })

@@ -17,6 +17,7 @@ pub fn add_routes(edit router: http.Router<Text>) {
   router.write("POST /comparisons/:id/trays/:number/ready", mark_ready)
   router.write("POST /comparisons/:id/taste", claim_to_taste)
   router.write("POST /comparisons/:id/trays/:number/pick", pick)
+  router.write("POST /comparisons/:id/trays/:number/discard", discard)
 }
 
 // A cup has `kind`, `coffee` and `grams` only for those who may know the key.
@@ -127,6 +128,20 @@ fn pick(caller: SignedIn<Text>, request: Request, id: Str, number: Int, odd: Pic
       id,
       tx.now,
       changed => changed.pick(tx.user_id, number, odd.code),
+    )
+    http.json_of(200, changed_tray(state, tx.user_id, id, number))
+  })
+}
+
+fn discard(caller: SignedIn<Text>, request: Request, id: Str, number: Int) -> Response {
+  database.write(request, caller, (state, tx) => {
+    access.require_duty(state, tx.user_id, Duty.all)
+    is_buyer = state.is_buyer(tx.user_id)
+    changes.change_comparison(
+      edit state,
+      id,
+      tx.now,
+      changed => changed.discard(tx.user_id, is_buyer, number),
     )
     http.json_of(200, changed_tray(state, tx.user_id, id, number))
   })
