@@ -64,6 +64,7 @@ pub type Comparison {
   }
   // Nobody tastes a tray that they prepared.
   claim every tray in @trays { tray.taster != some(tray.preparer) }
+  claim every method { @follows(old self) }
 
 pub Comparison is store.Row, Equal
 
@@ -117,6 +118,15 @@ pub fn Comparison.follows(self, earlier: Comparison) -> Bool {
 pub fn Comparison.claim_to_prepare(edit self, preparer: Str, luck: Draw) -> Size {
   claim succeeds
     == (old @status() is :open and old @left_to_prepare() > 0 and not (old @tasters).has(preparer))
+
+  // The new tray's cups are charged for, and so are those of a tray that it replaces.
+  claim if succeeds {
+    any tray in @trays {
+      tray.number == result and tray.preparer == preparer and every kind in Kind.all {
+        @cups_poured(kind) == old @cups_poured(kind) + tray.order.cups_of(kind)
+      }
+    }
+  }
 
   if @status() is not :open { fail Refusal.closed }
   if @tasters.has(preparer) { fail Refusal.tasted_here }
@@ -270,6 +280,17 @@ pub fn Comparison.trays_for(self, person: Str) -> List<TrayView> {
 // of the other, so stock that fell with each tray would give its key away. An open comparison
 // therefore holds enough for any keys, and is charged for what it poured once it has closed.
 pub fn Comparison.booking(self, kind: Kind) -> Booking {
+  // While it's open, this depends on no key.
+  claim if @status() is :open {
+    result.used == 0
+      and result.set_aside
+        == @plan.grams_per_cup * (order.most_cups_for(@plan.trays) + 2 * @replaced.size)
+  } else {
+    result.set_aside == 0 and result.used == @plan.grams_per_cup * @cups_poured(kind)
+  }
+
+  claim result.set_aside + result.used >= @plan.grams_per_cup * @cups_poured(kind)
+
   if @status() is :open {
     Booking { set_aside: @plan.grams_per_cup * @cups_set_aside() }
   } else {

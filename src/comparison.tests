@@ -57,3 +57,80 @@ test "a later comparison can't change a pick" {
   expect first.follows(claimed)
   expect not second.follows(first) and not claimed.follows(first)
 }
+
+// ## Any sequence of steps
+
+type Step = prepare | ready | taste | pick | discard
+
+const people: List<Text> = ["pia", "pedro", "tito", "tere"]
+
+// Tries a step on the first tray that the person could take it with, and says how that ended.
+fn Comparison.try_step(edit self, step: Step, person: Str, choice: Int) -> Refusal? {
+  stage: Stage = if step is :ready { :preparing } else { :tasting }
+  number = @trays.first_where(
+    tray => tray.stage == stage and (tray.taster else tray.preparer) == person
+  )?.number else 1
+  {
+    match step {
+      :prepare => _ = @claim_to_prepare(person, luck_of(choice))
+      :ready => @mark_ready(person, number)
+      :taste => _ = @claim_to_taste(person)
+      :pick => @pick(person, number, 202)
+      :discard => @discard(person, is_buyer: false, number)
+    }
+  } catch reason {
+    return reason
+  }
+
+  none
+}
+
+// The same steps run twice, with different luck and so with different keys.
+test "nothing that a taster can see depends on the keys" (steps: [(Step, u8, u8, u8); 120]) {
+  var first = planned(4), second = planned(4)
+  for (step, who, luck, other_luck) in steps {
+    person = people[who % 4]
+    expect first.try_step(step, person, luck % 60) == second.try_step(step, person, other_luck % 60)
+    expect first.status() == second.status()
+    if first.status() is :finished { return }
+
+    expect Kind.all.all(kind => first.booking(kind) == second.booking(kind))
+    for viewer in people.filter(each => not first.preparers.has(each)) {
+      expect first.trays_for(viewer) == second.trays_for(viewer)
+    }
+  }
+}
+
+test "whatever has happened, it can be finished, and is charged for what was poured" (
+  steps: [(Step, u8, u8); 40],
+) {
+  var made = planned(7), poured = Map<Size, Order>()
+  var script = steps.map(((step, who, luck)) => (step, people[who % 4], luck % 60))
+
+  // Everyone finishes what they hold, and two newcomers do the rest.
+  for person in people {
+    for _ in 0..7 { script += [(:ready, person, 0), (:pick, person, 0)] }
+  }
+
+  for _ in 0..7 {
+    script += [
+      (:prepare, "pablo", 0),
+      (:ready, "pablo", 0),
+      (:taste, "tania", 0),
+      (:pick, "tania", 0),
+    ]
+  }
+
+  for (step, person, luck) in script {
+    if made.try_step(step, person, luck) is none and step is :prepare {
+      fresh = made.trays.filter(tray => not poured.has(tray.number))
+      expect fresh.size == 1  // A tray's number is never used again.
+      poured[fresh[0].number] = fresh[0].order
+    }
+  }
+
+  expect made.verdict()?.trays == 7
+  cups = poured.values().map(each => each.name).join("")
+  expect made.booking(:sample).used.units == 1000 * cups.count("s")
+  expect made.booking(:delivery).used.units == 1000 * cups.count("d")
+}
