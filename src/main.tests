@@ -1,6 +1,8 @@
 // These tests run the real server on a simulated network, disk and clock.
 import json
 import tasks
+import server/access_test { Customer }
+import server/request_search
 import server/scenarios { Reply, TestClient, anonymous, as_user, kill, move_clock, start }
 import server/two_worlds
 
@@ -111,6 +113,16 @@ fn add_lots(buyer: TestClient, grams: Int) -> Lots {
 fn try_to_plan(buyer: TestClient, lots: Lots, trays: Int) -> Reply {
   body = json.object().put("sample_id", lots.sample).put("delivery_id", lots.delivery)
   buyer.post("/comparisons", body.put("trays", trays).put("grams_per_cup", 10).finish())
+}
+
+fn plan_strictly(buyer: TestClient, lots: Lots) -> Text {
+  body = json.object()
+    .put("sample_id", lots.sample)
+    .put("delivery_id", lots.delivery)
+    .put("trays", 6)
+    .put("grams_per_cup", 8.25)
+    .put("significance", 0.01)
+  "/comparisons/{buyer.post("/comparisons", body.finish()).text_at("id")}"
 }
 
 // Returns the new comparison's path.
@@ -382,6 +394,17 @@ test "five of six is a difference and four isn't, and neither is told early" wit
   })
 }
 
+test "the plan's own significance and dose are used" with scenarios {
+  with_server(() => {
+    var lab = open_lab(6)
+    lots = add_lots(lab.ana, 100)
+    lab.path = plan_strictly(lab.ana, lots)
+    for tray in 0..6 { _ = lab.run_tray(is_right: tray < 5) }
+    expect lab.ana.get(lab.path).text_at("verdict.finding") == "no_difference_found"
+    expect stock_of(lab.ana, lots.delivery) == "25.75 0.00 74.25"
+  })
+}
+
 test "canceling a winning streak gives no verdict, and shows no keys" with scenarios {
   with_server(() => {
     lab = open_lab(6)
@@ -455,4 +478,87 @@ test "a buyer can discard an abandoned tray, which still counts for its taster" 
     expect not tito.get("/me").contains("holding")
     expect refusal(tito.post("{path}/prepare", "")) == "403 tasted_here"
   })
+}
+
+// ## The whole server
+
+// Each run has a different fault: a crash, a power loss, a full disk or a failed sync.
+test "whatever fails, a retried request takes one tray and is charged once" with scenarios {
+  with_server(() => {
+    lab = open_lab(3)
+    for _ in 0..2 { _ = lab.run_tray(is_right: true) }
+    code = set_out(lab.pia, lab.path).int_at("odd_code")
+    last = lab.tito.post("{lab.path}/taste", "")
+    other = plan(lab.ana, add_lots(lab.ana, 100), 6)
+    (pia, tito) =
+      (lab.pia.with_header("idempotency-key", "a"), lab.tito.with_header("idempotency-key", "b"))
+
+    (claimed, picked) =
+      simulate(() => (pia.post("{other}/prepare", ""), pick(tito, lab.path, last, code)))
+    if picked.end is :status(200) { expect lab.ana.get(lab.path).text_at("status") == "finished" }
+
+    again = pia.post("{other}/prepare", "")
+    if claimed.end is :status(201) { expect again.body == claimed.body }
+    expect again.int_at("number") == 1 and lab.ana.get(other).int_at("progress.preparing") == 1
+    expect pick(tito, lab.path, last, code).status() == 200
+    expect lab.ana.get(lab.path).int_at("verdict.correct") == 3
+    expect lab.tito.get("/me").int_at("session_trays_left") == 3
+    used = [lab.lots.sample, lab.lots.delivery].map(
+      id => lab.ana.get("/coffees/{id}").json_at("grams_used")
+    )
+    expect used.sum(grams => grams.trim_suffix(".00").to_int() else panic("whole grams")) == 90
+  })
+}
+
+test "someone whose duty is taken away can't get a key by repeating a request" with scenarios {
+  with_server(() => {
+    lab = open_lab(3)
+    pia = lab.pia.with_header("idempotency-key", "a")
+    expect pia.post("{lab.path}/prepare", "").contains("odd_code")
+    set_duties(lab.pia.get("/me").text_at("id"), [])
+    expect refusal(pia.post("{lab.path}/prepare", "")) == "409 already_done"
+    expect refusal(lab.pia.get("{lab.path}/trays")) == "403 not_your_duty"
+  })
+}
+
+// A team with one person for each duty, and a tray at each stage. The next two tests find every
+// route by themselves, including any that's added later.
+fn set_up_team(name: Str) -> Customer {
+  buyer = hire("{name}-buyer", ["buyer"])
+  (preparer, taster) = (hire("{name}-preparer", ["preparer"]), hire("{name}-taster", ["taster"]))
+  newcomer = hire("{name}-newcomer", [])
+  lots = add_lots(buyer, 200)
+  _ = buyer.post("/coffees/{lots.sample}/adjustments", `{"grams":-10}`)
+  _ = buyer.post("{plan_strictly(buyer, lots)}/cancel", "")
+  path = plan(buyer, lots, 6)
+  for _ in 0..4 { _ = set_out(preparer, path) }
+  guess(taster, path)
+  _ = preparer.post("{path}/trays/4/discard", "")
+  _ = preparer.post("{path}/prepare", "")
+  _ = taster.post("{path}/taste", "")
+
+  var refused = List<(TestClient, Text)>()
+  for route in ["POST /coffees/*", "POST /comparisons", "/comparisons/:id/cancel"] {
+    refused += [(preparer, route), (taster, route)]
+  }
+
+  refused += [(taster, "/coffees/*"), (newcomer, "/coffees/*"), (newcomer, "/comparisons/*")]
+  refused += [(taster, "/comparisons/:id/prepare"), (preparer, "/comparisons/:id/taste")]
+  Customer {
+    people: [buyer, preparer, taster, newcomer],
+    staff: [log_in("admin")],
+    staff_only: ["/people/*"],
+    refused,
+  }
+}
+
+// The server is for one cooperative, so its teams share everything that their duties allow.
+test "each route refuses those who don't have its duty" with scenarios {
+  set_time_limit(5m)
+  access_test.run(with_server, set_up_team, [:shared("/*")])
+}
+
+test "no sequence of requests breaks a rule" (seed: request_search.Seed) with scenarios {
+  set_time_limit(5m)
+  request_search.run(with_server, seed, set_up_team)
 }
