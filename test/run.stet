@@ -1,4 +1,5 @@
-// Runs the built server, for what a simulation can't show: real sockets and files, and speed.
+// Runs the largest comparison through the built server, with real sockets and files, and kills the
+// server halfway.
 //
 // It's started in an empty folder, with the program's path in PROGRAM, a free port in PORT, and its
 // address in URL.
@@ -7,27 +8,110 @@ import json { Json }
 import settings
 import web
 
-data Login is Json { name: Text, password: Text }
+const trays = 500
+const correct = 185  // the fewest of 500 that show a difference
+
+// Worked out apart from this program, as the sum of C(500, k) * 2^(500 - k) for k from 185 up.
+const ways_end_with = "58220672134950804753"
+
+type Grams = Decimal(2)
+
 data Joined is Json { id: Text, token: Text }
+data Added is Json { id: Text }
+data Cup is Json { code: Int }
+data Tray is Json { number: Int, cups: List<Cup>, odd_code: Int? }
+data Trays is Json { trays: List<Tray> }
+data Verdict is Json { finding: Text, correct: Int, ways_as_good: Text }
+data Comparison is Json { verdict: Verdict? }
+data Coffee is Json { grams_left: Grams, grams_used: Grams }
 
 // Starts the server, and waits until it says that it's ready.
 fn start() -> exec.Child {
   program = settings.program("PROGRAM") else panic("PROGRAM isn't set")
-  options = exec.Start { output: :pipe, error: :inherit, overrides: exec.any_environment() }
+  options = exec.Start {
+    output: :pipe,
+    error: :inherit,
+    overrides: exec.any_environment(),
+    settings: [
+      exec.EnvVar { name: "ADMIN_NAME", value: "admin" },
+      exec.EnvVar { name: "ADMIN_PASSWORD", value: "a long password" },
+    ],
+  }
+
   :started(server) = exec.start(program, options) else panic("the server didn't start")
   if Exec.stream(server, :output)?.next() is none { panic("the server didn't start") }
   server
 }
 
-fn main() {
-  url = settings.url("URL") else panic("URL isn't set")
-  var server = start()
-  api = web.Client { site: web.site(url) }
-  login = json.encode(Login { name: "ana", password: "a long password" })
-  id = api.post_json<Joined>("/join", login).id
+data Member { id: Text, api: web.Client }
 
-  _ = exec.stop(server, :kill, 0s)
-  server = start()
-  if api.post_json<Joined>("/login", login).id != id { panic("the account is lost") }
+// Sends a name and its password to /join or /login.
+fn enter(door: Str, name: Str) -> Member {
+  url = settings.url("URL") else panic("URL isn't set")
+  var api = web.Client { site: web.site(url) }
+  login = json.object().put("name", name).put("password", "a long password").finish()
+  joined = api.post_json<Joined>("/{door}", login)
+  api.auth = web.bearer_from_secret(copy joined.token, url)
+  Member { id: joined.id, api }
+}
+
+fn hire(admin: web.Client, name: Str, duty: Str) -> web.Client {
+  member = enter("join", name)
+  duties: List<Text> = [duty]
+  body = json.object().put("duties", duties).finish()
+  request = web.Request { method: "PUT", body: :bytes("application/json", body) }
+  _ = admin.request("/people/{member.id}/duties", request)
+  member.api
+}
+
+fn add_coffee(buyer: web.Client, kind: Str) -> Text {
+  body = json.object().put("name", "Huila").put("kind", kind).put("grams", 10_000).finish()
+  buyer.post_json<Added>("/coffees", body).id
+}
+
+fn run_tray(preparer: web.Client, taster: web.Client, id: Str, is_right: Bool) {
+  prepared = preparer.post_json<Tray>("/comparisons/{id}/prepare", "\{}")
+  _ = preparer.post_json<Tray>("/comparisons/{id}/trays/{prepared.number}/ready", "\{}")
+  tray = taster.post_json<Tray>("/comparisons/{id}/taste", "\{}")
+  if tray.odd_code is not none { panic("the taster was sent the key") }
+  cup = tray.cups.first_where(each => (each.code == prepared.odd_code) == is_right)
+    else panic("the taster's codes aren't the preparer's")
+  pick = json.object().put("code", cup.code).finish()
+  _ = taster.post_json<Tray>("/comparisons/{id}/trays/{tray.number}/pick", pick)
+}
+
+fn main() {
+  var server = start()
+  admin = enter("login", "admin").api
+  (buyer, preparer) = (hire(admin, "ana", "buyer"), hire(admin, "pia", "preparer"))
+  (sample, delivery) = (add_coffee(buyer, "sample"), add_coffee(buyer, "delivery"))
+  plan = json.object().put("sample_id", sample).put("delivery_id", delivery)
+  id = buyer.post_json<Added>(
+    "/comparisons",
+    plan.put("trays", trays).put("grams_per_cup", 10).finish(),
+  ).id
+
+  // Each taster has one full session.
+  for first in 0..trays by 6 {
+    taster = hire(admin, "taster{first}", "taster")
+    for tray in first..min(first + 6, trays) { run_tray(preparer, taster, id, tray < correct) }
+    if first == 252 {
+      _ = exec.stop(server, :kill, 0s)
+      server = start()
+    }
+  }
+
+  verdict = buyer.get_json<Comparison>("/comparisons/{id}").verdict else panic("no verdict")
+  if verdict.finding != "different" or verdict.correct != correct { panic("the verdict is wrong") }
+  if not verdict.ways_as_good.ends_with(ways_end_with) { panic("the count is wrong") }
+  listed = buyer.get_json<Trays>("/comparisons/{id}/trays").trays
+  if listed.size != trays { panic("a tray is missing") }
+
+  stocks = [sample, delivery].map(coffee => buyer.get_json<Coffee>("/coffees/{coffee}"))
+  if stocks.sum(stock => stock.grams_used) != 15_000
+      or stocks.sum(stock => stock.grams_left) != 5000 {
+    panic("the grams don't add up")
+  }
+
   if exec.stop(server, :term, 10s) is not :exited(0) { panic("the server didn't stop cleanly") }
 }
