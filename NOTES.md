@@ -20,3 +20,26 @@
 5. The verdict comes from exact binomial counts.
 6. We never promise or pour more coffee than we have, and every gram is accounted for.
 7. Nobody is given more than six trays without an hour's rest.
+
+## Other rules
+- A plan is refused if even a perfect score couldn't reach its significance, as with two trays at
+  0.05. The significance is from 0.001 to 0.5.
+- Grams have two decimal places. A cup takes up to 1,000, and a coffee up to a thousand tonnes.
+- Planning sets aside enough of both coffees for any keys, and is refused if they're short. That's
+  nine cups of each for six trays. `grams_left` is what's free for other plans or to write off.
+- Cups move from `grams_set_aside` to `grams_used` only when their comparison finishes or is canceled,
+  since a running total would give keys away. What wasn't poured then goes back to `grams_left`.
+- A tray's coffee counts as poured once a preparer claims it, even if it's discarded.
+- A tray's holder is its preparer until a taster claims it. Claims don't expire, so a buyer discards
+  an abandoned tray. A tasted tray can't be discarded.
+- A remake comes after all the other trays have been claimed. It has the same order, new codes and a
+  new number, and takes the discarded tray's place in the list. Claiming it sets aside two more cups of
+  each coffee, and is refused if they're short.
+- Codes have three digits. They're different within a tray, and may come up again on another.
+- A taster can't choose a tray, holds one at a time, and may taste several in one comparison.
+- A session spans all comparisons. A tray counts toward it even if it's discarded or canceled, and the
+  hour's rest starts when the last tray is put down.
+- Once a comparison has finished, the trays that someone can list show their keys and picks. A
+  canceled one never shows anyone else's.
+- The admin has no duties unless they give themselves some. Accounts, coffees and comparisons are never
+  deleted.
