@@ -221,6 +221,26 @@ test "preparers who claim at once get different trays, and no more than were pla
   })
 }
 
+// Sixty fair comparisons begin with each of the six orders, and with about 26 of the 30 pairs.
+test "each tray gets luck of its own, in every comparison" with scenarios {
+  with_server(() => {
+    (ana, pia) = (hire("ana", ["buyer"]), hire("pia", ["preparer"]))
+    lots = add_lots(ana, 10_000)
+    var firsts = Set<Text>(), pairs = Set<Text>(), codes = Set<Text>()
+    for _ in 0..60 {
+      path = plan(ana, lots, 3)
+      trays = [pia.post("{path}/prepare", ""), pia.post("{path}/prepare", "")]
+      firsts.add(key_of(trays[0]))
+      pairs.add(trays.map(key_of).join(" "))
+      for tray in trays {
+        codes.add([0, 1, 2].map(cup => tray.json_at("cups.{cup}.code")).join(" "))
+      }
+    }
+
+    expect firsts.size == 6 and pairs.size >= 18 and codes.size == 120
+  })
+}
+
 // ## Tasting
 
 // Ana has planned the comparison at `path`, which Pia may prepare and Tito may taste.
