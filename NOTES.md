@@ -35,6 +35,9 @@
 - A remake comes after all the other trays have been claimed. It has the same order, new codes and a
   new number, and takes the discarded tray's place in the list. Claiming it sets aside two more cups of
   each coffee, and is refused if they're short.
+- A remake never goes to a taster who held a tray that it replaces, since they may have seen its key.
+  They get another tray, or `held_before` if no other is ready, so finishing then takes a second
+  taster. A remake that was claimed before this rule came in has no record of who that was.
 - Codes have three digits. They're different within a tray, and may come up again on another.
 - A taster can't choose a tray, holds one at a time, and may taste several in one comparison.
 - A session spans all comparisons. A tray counts toward it even if it's discarded or canceled, and the

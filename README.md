@@ -69,6 +69,7 @@ an `Idempotency-Key` header.
 ## What's proved
 These are about the code that keeps a comparison, a coffee or a session, for every input.
 - No account both prepares and tastes in one comparison, so none tastes a tray that it prepared.
+- Nobody is given the remake of a tray that they've held to taste, however often it's remade.
 - Until a comparison has finished, its view of the trays gives a key only to that tray's preparer,
   and a pick only to its taster. The coffee that it sets aside doesn't depend on the keys.
 - A tray has two cups alike and one different. The six orders are used equally often, give or take

@@ -40,6 +40,12 @@ data Tray {
   stage: Stage = :preparing,
   taster: Text? = none,
   pick: Cup? = none,
+  earlier_tasters: List<Text> = [],  // those who held the discarded trays that this one replaces
+}
+
+// Everyone who has held this tray to taste it, or one that it replaces.
+fn Tray.all_tasters(self) -> List<Text> {
+  if @taster is some(taster) { @earlier_tasters + [taster] } else { @earlier_tasters }
 }
 
 // A tray is added when a preparer claims it, so a key doesn't exist until it's needed. The
@@ -64,6 +70,10 @@ pub type Comparison {
   }
   // Nobody tastes a tray that they prepared.
   claim every tray in @trays { tray.taster != some(tray.preparer) }
+  // A remake has the key of the tray that it replaces, which that tray's taster may have seen.
+  claim every tray in @trays {
+    if tray.taster is some(taster) { not tray.earlier_tasters.has(taster) }
+  }
   claim every method { @follows(old self) }
 
 pub Comparison is store.Row, Equal
@@ -88,6 +98,7 @@ pub type Refusal =
   | closed
   | prepared_here
   | tasted_here
+  | held_before
   | nothing_to_prepare
   | nothing_to_taste
   | no_such_tray
@@ -107,9 +118,23 @@ pub fn Comparison.follows(self, earlier: Comparison) -> Bool {
     and @trays.size >= earlier.trays.size
     and @preparers.has_all(earlier.preparers)
     and @tasters.has_all(earlier.tasters)
-    and every at, tray in earlier.trays {
-      if tray.stage is :tasted { @trays[at] == tray } else { @trays[at].order == tray.order }
-    }
+    and every at, tray in earlier.trays { @trays[at].follows(tray) }
+}
+
+// Whether this may take the place of `earlier`, as the same tray or as its remake.
+fn Tray.follows(self, earlier: Tray) -> Bool {
+  keeps_tasters = @earlier_tasters == earlier.earlier_tasters
+  @order == earlier.order and match earlier.stage {
+    :preparing | :ready => keeps_tasters
+    :tasting => keeps_tasters and @taster == earlier.taster and @stage is not :preparing | :ready
+    :tasted => self == earlier
+    :discarded => self == earlier or @remembers_tasters_of(earlier)
+  }
+}
+
+fn Tray.remembers_tasters_of(self, earlier: Tray) -> Bool {
+  earlier.earlier_tasters.all(taster => @earlier_tasters.has(taster))
+    and (earlier.taster is not some(taster) or @earlier_tasters.has(taster))
 }
 
 // ## Preparing
@@ -135,10 +160,18 @@ pub fn Comparison.claim_to_prepare(edit self, preparer: Str, luck: Draw) -> Size
   // Remakes come last, so that one which is short of coffee holds nothing else up.
   if @trays.size < @plan.trays {
     @trays.push(Tray { number, order: least_used(@trays, luck), codes: luck.codes, preparer })
+    prove @trays[@trays.size - 1].number == number
   } else {
     at = @trays.find_where(tray => tray.stage == :discarded) else fail Refusal.nothing_to_prepare
-    @replaced.push(@trays[at].order)
-    @trays[at] = Tray { number, order: @trays[at].order, codes: luck.codes, preparer }
+    (same_order, earlier_tasters) = (@trays[at].order, @trays[at].all_tasters())
+    @replaced.push(same_order)
+    @trays[at] = Tray { number, order: same_order, codes: luck.codes, preparer, earlier_tasters }
+    prove every kind in Kind.all {
+      @trays.sum(tray => tray.order.cups_of(kind))
+        == (old @trays).sum(tray => tray.order.cups_of(kind))
+    }
+
+    prove @trays[at].number == number
   }
 
   @preparers.add(preparer)
@@ -177,16 +210,22 @@ fn Comparison.place_to_change(self, number: Int) -> Size {
 
 // ## Tasting
 
-// Gives the taster the first tray that's ready, and returns its number.
+// Gives the taster the first tray that's ready, other than a remake of one that they've held, and
+// returns its number.
 pub fn Comparison.claim_to_taste(edit self, taster: Str) -> Size {
   claim succeeds
-    == (old @status() is :open and old @count(:ready) > 0 and not (old @preparers).has(taster))
+    == (old @status() is :open and not (old @preparers).has(taster) and any tray in old @trays {
+      tray.stage is :ready and not tray.earlier_tasters.has(taster)
+    })
 
   if @status() is not :open { fail Refusal.closed }
   if @preparers.has(taster) { fail Refusal.prepared_here }
-  at = @trays.find_where(tray => tray.stage == :ready) else fail Refusal.nothing_to_taste
+  if not @trays.any(tray => tray.stage == :ready) { fail Refusal.nothing_to_taste }
+  at = @trays.find_where(tray => tray.stage == :ready and not tray.earlier_tasters.has(taster))
+    else fail Refusal.held_before
   @tasters.add(taster)
-  @trays[at] = Tray { ..@trays[at], stage: :tasting, taster }
+  @trays[at].stage = :tasting
+  @trays[at].taster = taster
   @trays[at].number
 }
 
@@ -206,7 +245,8 @@ pub fn Comparison.pick(edit self, taster: Str, number: Int, code: Code) {
   if @trays[at].taster != some(taster) { fail Refusal.not_your_tray }
   if @trays[at].stage is not :tasting { fail Refusal.wrong_stage }
   cup = @trays[at].codes.find(code) else fail Refusal.no_such_cup
-  @trays[at] = Tray { ..@trays[at], stage: :tasted, pick: cup }
+  @trays[at].stage = :tasted
+  @trays[at].pick = cup
 }
 
 // The taster and the number of each tray that someone is tasting now.

@@ -58,6 +58,20 @@ test "a later comparison can't change a pick" {
   expect not second.follows(first) and not claimed.follows(first)
 }
 
+test "a later comparison can't forget who held a tray" {
+  var held = planned(1)
+  held.mark_ready("pia", held.claim_to_prepare("pia", luck_of(0)))
+  number = held.claim_to_taste("tito")
+  var discarded = copy held
+  discarded.discard("tito", is_buyer: false, number)
+  var remade = copy discarded
+  _ = remade.claim_to_prepare("pia", luck_of(0))
+  expect discarded.follows(held) and remade.follows(discarded)
+
+  forgetful = Tray { ..remade.trays[0], earlier_tasters: [] }
+  for earlier in [held, discarded, remade] { expect not forgetful.follows(earlier.trays[0]) }
+}
+
 // ## Any sequence of steps
 
 type Step = prepare | ready | taste | pick | discard
@@ -97,6 +111,25 @@ test "nothing that a taster can see depends on the keys" (steps: [(Step, u8, u8,
     expect Kind.all.all(kind => first.booking(kind) == second.booking(kind))
     for viewer in people.filter(each => not first.preparers.has(each)) {
       expect first.trays_for(viewer) == second.trays_for(viewer)
+    }
+  }
+}
+
+// With six trays, each has an order of its own, so the same order means the same tray or a remake.
+test "no taster is given the same key twice" (steps: [(Step, u8, u8); 200]) {
+  var made = planned(6), given = List<(Text, Order)>()
+  for _ in 0..6 {
+    made.mark_ready("pia", made.claim_to_prepare("pia", luck_of(7)))
+  }
+
+  for (step, who, luck) in steps {
+    person = if step is :prepare | :ready { people[0] } else { people[1 + who % 3] }
+    before = made.held_trays()
+    _ = made.try_step(step, person, luck % 60)
+    for tray in made.trays.filter(tray => tray.stage == :tasting) {
+      if before.any(held => held.1 == tray.number) { continue }
+      expect not given.has((person, tray.order))
+      given.push((person, tray.order))
     }
   }
 }

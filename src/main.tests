@@ -500,6 +500,38 @@ test "a buyer can discard an abandoned tray, which still counts for its taster" 
   })
 }
 
+test "a remake never goes to someone who held a tray that it replaces" with scenarios {
+  with_server(() => {
+    Lab { ana, pia, tito, path, .. } = open_lab(3)
+    (tere, tomas) = (hire("tere", ["taster"]), hire("tomas", ["taster"]))
+    for _ in 0..3 { _ = set_out(pia, path) }
+    expect tito.post("{path}/taste", "").int_at("number") == 1
+    expect tito.post("{path}/trays/1/discard", "").status() == 200
+    expect set_out(pia, path).int_at("number") == 4
+
+    // The remake is first in the list, but Tito is given the other two.
+    for _ in 0..2 { guess(tito, path) }
+    expect refusal(tito.post("{path}/taste", "")) == "403 held_before"
+
+    // That lasts through more remakes, whoever discards them, and through a crash.
+    expect tere.post("{path}/taste", "").int_at("number") == 4
+    expect ana.post("{path}/trays/4/discard", "").status() == 200
+    expect pia.post("{path}/trays/{set_out(pia, path).int_at("number")}/discard", "").status()
+      == 200
+    _ = set_out(pia, path)
+    kill()
+    start([])
+    for taster in [tito, tere] {
+      expect refusal(taster.post("{path}/taste", "")) == "403 held_before"
+    }
+
+    expect tito.get("/me").int_at("session_trays_left") == 3
+
+    guess(tomas, path)
+    expect ana.get(path).text_at("status") == "finished"
+  })
+}
+
 // ## The whole server
 
 // Each run has a different fault: a crash, a power loss, a full disk or a failed sync.
