@@ -1,6 +1,14 @@
 # Notes
 
 ## Open questions
+- **Is it all right that the balance gives clues to the keys?** The spec asks both for secret keys and
+  for orders that are used equally often, and the two pull apart. Here the balance holds after every
+  claim, so trays 1 to 6, 7 to 12 and so on each have all six orders, and a taster sees the numbers.
+  Someone who is sure of five keys in a run knows the sixth, and each one improves a guess. Even
+  blind guesses gain a little: three different places on three trays are all right once in 15 times,
+  and the verdict counts that as once in 27. Balancing only the whole plan would thin the clues in a
+  long comparison, but could leave a canceled one unbalanced. Giving a taster one tray in each run
+  would end them, but take six tasters. Neither is done.
 - **May someone prepare one tray of a comparison and taste another?** The spec only forbids tasting
   your own tray. But the orders are balanced, so whoever has set out five trays of six can work out
   the sixth's key, and even one key improves a guess. So here each person either prepares or tastes
@@ -13,7 +21,10 @@
 
 ## Rules that must always hold
 1. Nobody tastes a tray that they prepared.
-2. Nobody learns a tray's key before they taste it, or can work it out from other trays or the stock.
+2. Nobody learns a tray's key before they taste it. Nothing that a taster is sent while a comparison
+   is open depends on its keys, be it a tray, the stock or a refusal, and nobody is given the remake
+   of a tray that they've held. The secrecy stops at what rule 3 gives away: whoever tells some keys
+   by taste, or sees them, can rule those orders out for the rest of that run of six trays.
 3. Within a comparison, the six cup orders are used equally often, give or take one.
 4. There's no verdict until the planned number of trays has been tasted. The plan and the picks
    never change.

@@ -91,5 +91,11 @@ The rest is only tested: that each route passes the right person, checks their d
 right fields, that putting a tray down reaches the session, that the orders are drawn fairly, the
 rounded `p_value`, and what happens in races, crashes and retries.
 
+## Where the secrecy stops
+Trays 1 to 6, 7 to 12 and so on each have all six orders, and a taster sees the numbers. So someone
+who is sure of five keys in a run knows the sixth, and fewer still improve a guess. The verdict
+counts every guess as one in three all the same. To keep the clues small, spread each run over
+several tasters who don't confer. One run says nothing about another.
+
 Nothing can stop a preparer from telling a taster the key, or the admin from giving duties to one
 person's two accounts. Whoever can read the data folder can read the keys.

@@ -29,6 +29,25 @@ test "the orders that may come next are equally likely" {
   }
 }
 
+// This is how far the secrecy goes: a key rules its order out for the rest of its own run of six,
+// and says nothing else.
+test "a run of six may come in any of the 720 sequences, whatever the last run was" {
+  var earlier = planned(12), sequences = Set<List<Order>>()
+  stride = each(0, 1, 11)
+  for tray in 0..6 { _ = earlier.claim_to_prepare("pia", luck_of(tray * stride)) }
+  for sequence in 0..720 {
+    var made = copy earlier, rest = sequence
+    for orders_left in reverse 1..=6 {
+      _ = made.claim_to_prepare("pia", luck_of(rest % orders_left))
+      rest /= orders_left
+    }
+
+    sequences.add(made.trays[6..].map(tray => tray.order))
+  }
+
+  expect sequences.size == 720
+}
+
 test "a canceled comparison is charged for the cups that were poured" {
   var made = planned(6)
   _ = made.claim_to_prepare("pia", luck_of(0))
