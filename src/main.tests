@@ -6,9 +6,9 @@ import server/request_search
 import server/scenarios { Reply, TestClient, anonymous, as_user, kill, move_clock, start }
 import server/two_worlds
 
-fn with_server(scene: fn()) {
-  scenarios.run(main, settings: ["ADMIN_NAME=admin", "ADMIN_PASSWORD=admin password"], scene)
-}
+const admin_settings = ["ADMIN_NAME=admin", "ADMIN_PASSWORD=admin password"]
+
+fn with_server(scene: fn()) { scenarios.run(main, settings: admin_settings, scene) }
 
 // Sends a name and its password to /join or /login.
 fn enter(path: Str, name: Str) -> Reply {
@@ -263,6 +263,12 @@ fn pick(taster: TestClient, path: Str, tray: Reply, code: Int) -> Reply {
   taster.post("{path}/trays/{tray.int_at("number")}/pick", body)
 }
 
+// A code that isn't on this tray.
+fn stray_code(tray: Reply) -> Int {
+  codes = [0, 1, 2].map(cup => tray.int_at("cups.{cup}.code"))
+  [100, 101, 102, 103].first_where(code => not codes.has(code)) else panic("one is free")
+}
+
 test "a taster gets only the codes, and picks once" with scenarios {
   with_server(() => {
     Lab { ana, pia, tito, path, .. } = open_lab(3)
@@ -274,8 +280,7 @@ test "a taster gets only the codes, and picks once" with scenarios {
     tray = tito.post("{path}/taste", "")
     codes = [0, 1, 2].map(cup => tray.int_at("cups.{cup}.code"))
     expect codes == [0, 1, 2].map(cup => prepared.int_at("cups.{cup}.code"))
-    stray = [100, 101, 102, 103].first_where(code => not codes.has(code)) else panic("one is free")
-    expect refusal(pick(tito, path, tray, stray)) == "400 no_such_cup"
+    expect refusal(pick(tito, path, tray, stray_code(tray))) == "400 no_such_cup"
     expect refusal(pick(pia, path, tray, codes[0])) == "403 not_your_tray"
 
     picked = pick(tito, path, tray, codes[1])
@@ -529,6 +534,130 @@ test "a remake never goes to someone who held a tray that it replaces" with scen
 
     guess(tomas, path)
     expect ana.get(path).text_at("status") == "finished"
+  })
+}
+
+// ## Secret keys
+
+// Lets a test set a draw's `choice`, so that two worlds have the same codes and different keys.
+port Rig {
+  read_choice() -> Int
+}
+
+shared type FakeRig { choice: Int = 0 }
+
+FakeRig is Rig {
+  fn read_choice(self) -> Int { @choice }
+}
+
+with Rig = FakeRig {}
+
+type RiggedRandom {}
+
+RiggedRandom is Random {
+  fn below(self, n: Int) -> Int {
+    if n == 60 { Rig.read_choice() } else { Random.below(n) }
+  }
+
+  forward bytes
+}
+
+fn with_rigged_server(scene: fn()) {
+  scenarios.run(() => {
+    with Random = RiggedRandom {} { main() }
+  }, settings: admin_settings, scene)
+}
+
+// Pia sets out the first tray. From then on, every draw's choice is 0 in one world and
+// `other_choice` in the other. The test fails unless she can tell the difference.
+fn Lab.split_keys(
+  self,
+  edit worlds: two_worlds.Worlds,
+  outsiders: [TestClient],
+  other_choice: Int,
+) {
+  _ = worlds.secretly_either(
+    owner: @pia,
+    outsiders,
+    () => set_out(@pia, @path),
+    () => {
+      Rig.choice = other_choice
+      set_out(@pia, @path)
+    },
+  )
+}
+
+// two_worlds reads every route when a scene ends. This is for the moments before that.
+fn Lab.look_around(self, outsiders: [TestClient]) {
+  for outsider in outsiders {
+    for path in ["/me", "/coffees", "/comparisons", @path, "{@path}/trays"] {
+      _ = outsider.get(path)
+    }
+  }
+}
+
+// The orders are dss, sds, ssd, sdd, dsd and dds in one world, and dsd, dds, dss, ssd, sds and sdd
+// in the other.
+test "no reply or refusal depends on the keys while a comparison is open" with scenarios {
+  set_time_limit(5m)
+
+  // Canceling charges for the cups that were poured, which the next test covers.
+  two_worlds.run(with_rigged_server, except: ["POST /comparisons/:id/cancel"], scene: worlds => {
+    lab = open_lab(6)
+    Lab { ana, pia, tito, lots, path } = lab
+    tere = hire("tere", ["taster"])
+    outsiders = [ana, tito, tere]
+    lab.split_keys(edit worlds, outsiders, other_choice: 4)
+    lab.look_around(outsiders)
+
+    // Tito picks each place in turn, which is right in one world and wrong in the other.
+    for cup in 0..3 {
+      tray = tito.post("{path}/taste", "")
+      code = tray.int_at("cups.{cup}.code")
+      expect refusal(tere.post("{path}/taste", "")) == "409 nothing_to_taste"
+      expect refusal(pick(tere, path, tray, code)) == "403 not_your_tray"
+      expect refusal(pick(tito, path, tray, stray_code(tray))) == "400 no_such_cup"
+      expect pick(tito, path, tray, code).status() == 200
+      expect refusal(pick(tito, path, tray, code)) == "409 wrong_stage"
+      _ = set_out(pia, path)
+      lab.look_around(outsiders)
+    }
+
+    expect tito.post("{path}/taste", "").int_at("number") == 4
+    expect refusal(tito.post("{path}/prepare", "")) == "403 tasted_here"
+    expect refusal(tere.post("{path}/trays/4/discard", "")) == "403 not_your_tray"
+    expect tito.post("{path}/trays/4/discard", "").status() == 200
+    expect refusal(ana.post("{path}/trays/4/discard", "")) == "409 wrong_stage"
+    for _ in 0..2 { _ = pia.post("{path}/prepare", "") }
+    lab.look_around(outsiders)
+
+    // One cup of the sample would do for the remake in one world, but it's refused in both.
+    stock = "/coffees/{lots.sample}/adjustments"
+    expect refusal(ana.post(stock, `{"grams":-910.01}`)) == "409 not_enough_coffee"
+    expect ana.post(stock, `{"grams":-900}`).status() == 200
+    expect refusal(pia.post("{path}/prepare", "")) == "409 not_enough_coffee"
+    expect ana.post(stock, `{"grams":10}`).status() == 200
+    _ = set_out(pia, path)
+    expect refusal(tito.post("{path}/taste", "")) == "403 held_before"
+    expect tere.post("{path}/taste", "").int_at("number") == 7
+    expect pia.post("{path}/trays/5/ready", "").status() == 200
+    expect refusal(tere.post("{path}/taste", "")) == "409 already_tasting"
+    worlds.also_get(["/comparisons?status=open", "/comparisons?status=finished"])
+  })
+}
+
+test "canceling shows how much was poured, but not where the odd cups were" with scenarios {
+  set_time_limit(5m)
+  two_worlds.run(with_rigged_server, worlds => {
+    lab = open_lab(6)
+    lab.split_keys(edit worlds, [lab.ana, lab.tito], other_choice: 1)
+    _ = set_out(lab.pia, lab.path)
+    guess(lab.tito, lab.path)
+    expect lab.tito.post("{lab.path}/taste", "").status() == 200
+    expect lab.ana.post("{lab.path}/trays/2/discard", "").status() == 200
+    expect lab.ana.post("{lab.path}/cancel", "").status() == 200
+    expect refusal(lab.tito.post("{lab.path}/trays/1/discard", "")) == "409 closed"
+    expect stock_of(lab.ana, lab.lots.sample) == "960.00 0.00 40.00"
   })
 }
 
