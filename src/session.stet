@@ -55,3 +55,39 @@ pub fn Session.put_down(edit self, now: Moment) {
   @last_active = now
   @holding = none
 }
+
+// Whether a change at `now` may turn `earlier` into this. The count falls only after an hour's
+// rest, a new tray adds to it, and any change starts the rest afresh. This spells out the rule, and
+// doesn't use `trays_at`, so that a slip there is caught.
+pub fn Session.follows(self, earlier: Session, now: Moment) -> Bool {
+  has_rested = earlier.holding is none and now >= earlier.last_active + 1h
+  carried = if has_rested { 0 } else { earlier.trays }
+  added = if @holds_new_tray(earlier) { 1 } else { 0 }
+  @trays >= carried + added and @last_active >= now
+}
+
+fn Session.holds_new_tray(self, earlier: Session) -> Bool {
+  @holding is not none and @holding != earlier.holding
+}
+
+// A session as a change left it, and when that was.
+pub data Saved { session: Session, at: Moment }
+
+// Whatever changes `follows` lets through, nobody takes more than six trays without an hour in
+// which they hold none.
+pub proof fn six_trays_between_rests(history: [Saved], last: Size) {
+  require last < history.size and history[0].session.last_active >= history[0].at
+  require every i in 0..last {
+    history[i + 1].session.follows(history[i].session, history[i + 1].at)
+  }
+
+  require every i in 0..last {
+    history[i].session.holding is not none or history[i + 1].at < history[i].at + 1h
+  }
+
+  claim range_list(0, last).count(i => history[i + 1].session.holds_new_tray(history[i].session))
+    <= history[last].session.trays
+    <= 6
+
+  if last > 0 { six_trays_between_rests(history, last - 1) }
+}

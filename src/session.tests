@@ -19,6 +19,20 @@ test "the rest is over after exactly an hour, and setting the clock back doesn't
   expect session.trays_at(noon + 24h) == 1
 }
 
+test "a later session can't take a tray for free, or count time with one as rest" {
+  noon = Moment.epoch() + 12h
+  idle = Session { trays: 3, last_active: noon }
+  holding = Session { ..idle, trays: 4, holding: tray }
+  expect holding.follows(idle, noon)
+  expect not Session { ..holding, trays: 3 }.follows(idle, noon)
+  expect not Session { ..holding, holding: TrayId { ..tray, number: 2 } }.follows(holding, noon)
+
+  later = noon + 2h
+  expect Session { trays: 4, last_active: later }.follows(holding, later)
+  expect not Session { trays: 0, last_active: later }.follows(holding, later)
+  expect not Session { trays: 4, last_active: noon }.follows(holding, later)
+}
+
 // Each pair is how long a taster waits before asking for a tray, and how long they then hold it,
 // in minutes.
 test "any seven trays in a row have an hour's break among them" (steps: List<(u8, u8)>) {

@@ -36,12 +36,16 @@ pub fn State.is_buyer(self, member_id: Str) -> Bool { @duties_of(member_id).has(
 
 pub fn State.session_of(self, member_id: Str) -> Session { @sessions.get(member_id) else Session() }
 
+fn State.is_tasting(self, taster: Text, tray: TrayId) -> Bool {
+  @comparisons.get(tray.comparison_id) is some(row) and row.held_trays().has((taster, tray.number))
+}
+
 pub State is saved_state.Stored {
   keeps_members = true
 
   fn rules(before: State, after: State, edit tx: Tx) {
     // A new table won't compile until it's listed here.
-    State { people, coffees, comparisons, sessions: _ } = after
+    State { people, coffees, comparisons, sessions } = after
 
     set_by_admin = people.all_changes(before.people, (_, _, _) => tx.role >= admin_role)
     tx.guard_rule("only the admin gives out duties", set_by_admin)
@@ -77,6 +81,19 @@ pub State is saved_state.Stored {
     })
 
     tx.guard_rule("a tray that's being tasted counts toward a session", is_counted)
+
+    // Otherwise the rest could start, or a second tray be taken, while the first is still in hand.
+    is_still_counted = sessions.all_changes(before.sessions, (taster, was, now) => {
+      was?.holding is not some(tray) or now?.holding == tray or not after.is_tasting(taster, tray)
+    })
+
+    tx.guard_rule("a session holds its tray until that's put down", is_still_counted)
+
+    rest_is_kept = sessions.all_changes(before.sessions, (_, was, now) => {
+      now is some(later) and later.follows(was else Session(), tx.now)
+    })
+
+    tx.guard_rule("a session's count never falls, and its rest is never cut short", rest_is_kept)
   }
 }
 

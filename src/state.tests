@@ -6,7 +6,13 @@ import ./draw
 
 // Returns the name of the rule that stops `user_id` from making this edit, or "" if none does.
 fn broken_rule(before: State, user_id: Str, make_edit: fn(edit State)) -> Text {
-  var after = copy before, tx = saved_state.fake_tx(user_id, Moment.epoch())
+  broken_rule_at(noon, before, user_id, make_edit)
+}
+
+const noon = Moment.epoch() + 12h
+
+fn broken_rule_at(now: Moment, before: State, user_id: Str, make_edit: fn(edit State)) -> Text {
+  var after = copy before, tx = saved_state.fake_tx(user_id, now)
   make_edit(edit after)
   saved_state.run_rules(before, after, edit tx)
   if tx.broken_rule is some(rule) { "{rule.text()}" } else { "" }
@@ -46,7 +52,7 @@ fn planned() -> State {
 }
 
 fn cancel(edit state: State) {
-  changes.change_comparison(edit state, "first", Moment.epoch(), row => row.cancel())
+  changes.change_comparison(edit state, "first", noon, row => row.cancel())
 }
 
 test "only a buyer plans or cancels a comparison" {
@@ -82,12 +88,59 @@ test "a coffee's grams are those that its comparisons have booked" {
   }) == rule
 }
 
+const luck = draw.Draw { choice: 0, codes: [101, 202, 303] }
+
 test "a tray that's being tasted counts toward a session" {
-  luck = draw.Draw { choice: 0, codes: [101, 202, 303] }
   expect broken_rule(planned(), "tito", state => {
     _ = state.comparisons.update("first", row => {
       row.mark_ready("pia", row.claim_to_prepare("pia", luck))
       _ = row.claim_to_taste("tito")
     })
   }) == "a tray that's being tasted counts toward a session"
+}
+
+// Pia has set out the first tray, and Tito took it at noon.
+fn tasting() -> State {
+  var state = planned()
+  changes.change_comparison(edit state, "first", noon, row => {
+    row.mark_ready("pia", row.claim_to_prepare("pia", luck))
+    _ = row.claim_to_taste("tito")
+  })
+
+  state
+}
+
+test "a session holds its tray until that's put down" {
+  rule = "a session holds its tray until that's put down"
+  expect broken_rule(tasting(), "ana", state => cancel(edit state)) == ""
+  expect broken_rule(tasting(), "tito", state => state.sessions.remove("tito")) == rule
+  expect broken_rule(tasting(), "tito", state => {
+    _ = state.sessions.update("tito", current => current.put_down(noon))
+  }) == rule
+}
+
+// A session with this many trays, the last of which was put down at `now`.
+fn session_after(trays: Size, now: Moment) -> Session {
+  var made = Session()
+  for number in 1..=trays {
+    made.take_tray(TrayId { comparison_id: "other", number }, now)
+    made.put_down(now)
+  }
+
+  made
+}
+
+test "a session's count never falls, and its rest is never cut short" {
+  rule = "a session's count never falls, and its rest is never cut short"
+  var before = State {}
+  before.sessions.put("tito", session_after(6, noon))
+  expect broken_rule(before, "tito", state => state.sessions.remove("tito")) == rule
+
+  // The count starts again after an hour, and no sooner.
+  (now, broken) = each((noon, rule), (noon + 1h - 1ms, rule), (noon + 1h, ""))
+  fewer = session_after(each(1, 5), now)
+  expect broken_rule_at(now, before, "tito", state => state.sessions.put("tito", fewer)) == broken
+
+  backdated = session_after(6, noon - 1ms)
+  expect broken_rule_at(now, before, "tito", state => state.sessions.put("tito", backdated)) == rule
 }
