@@ -116,6 +116,7 @@ pub fn Comparison.follows(self, earlier: Comparison) -> Bool {
   if earlier.status() is not :open { return self == earlier }
   @plan == earlier.plan
     and @trays.size >= earlier.trays.size
+    and @replaced.first_items(earlier.replaced.size) == earlier.replaced
     and @preparers.has_all(earlier.preparers)
     and @tasters.has_all(earlier.tasters)
     and every at, tray in earlier.trays { @trays[at].follows(tray) }
@@ -123,10 +124,10 @@ pub fn Comparison.follows(self, earlier: Comparison) -> Bool {
 
 // Whether this may take the place of `earlier`, as the same tray or as its remake.
 fn Tray.follows(self, earlier: Tray) -> Bool {
-  keeps_tasters = @earlier_tasters == earlier.earlier_tasters
+  is_same_tray = self == Tray { ..earlier, stage: @stage, taster: @taster, pick: @pick }
   @order == earlier.order and match earlier.stage {
-    :preparing | :ready => keeps_tasters
-    :tasting => keeps_tasters and @taster == earlier.taster and @stage is not :preparing | :ready
+    :preparing | :ready => is_same_tray
+    :tasting => is_same_tray and @taster == earlier.taster and @stage is not :preparing | :ready
     :tasted => self == earlier
     :discarded => self == earlier or @remembers_tasters_of(earlier)
   }
@@ -135,6 +136,25 @@ fn Tray.follows(self, earlier: Tray) -> Bool {
 fn Tray.remembers_tasters_of(self, earlier: Tray) -> Bool {
   earlier.earlier_tasters.all(taster => @earlier_tasters.has(taster))
     and (earlier.taster is not some(taster) or @earlier_tasters.has(taster))
+}
+
+// Whoever makes a change, with the duties that they have.
+pub data Actor { id: Text, is_buyer: Bool, is_preparer: Bool, is_taster: Bool }
+
+// Whether each tray that has changed since `earlier` is one that the actor has, under the right
+// duty.
+pub fn Comparison.is_work_of(self, actor: Actor, earlier: Comparison) -> Bool {
+  every at, tray in @trays {
+    (at < earlier.trays.size and earlier.trays[at] == tray) or tray.is_work_of(actor)
+  }
+}
+
+fn Tray.is_work_of(self, actor: Actor) -> Bool {
+  match @stage {
+    :preparing | :ready => actor.is_preparer and @preparer == actor.id
+    :tasting | :tasted => actor.is_taster and @taster == some(actor.id)
+    :discarded => actor.is_buyer or (@taster else @preparer) == actor.id
+  }
 }
 
 // ## Preparing

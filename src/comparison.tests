@@ -66,6 +66,19 @@ test "a later comparison can't drop a tray or change its order" {
   expect not planned(6).follows(earlier) and not other.follows(earlier)
 }
 
+test "a later comparison can't relabel a tray, or forget one that was wasted" {
+  var made = planned(1)
+  made.discard("pia", is_buyer: false, made.claim_to_prepare("pia", luck_of(0)))
+  _ = made.claim_to_prepare("pia", luck_of(0))
+  expect not Comparison { ..made, replaced: [] }.follows(made)
+
+  tray = Tray { ..made.trays[0], stage: each(Stage.preparing, :ready, :tasting, :tasted) }
+  expect tray.follows(tray)
+  expect not Tray { ..tray, codes: [202, 101, 303] }.follows(tray)
+  expect not Tray { ..tray, preparer: "pedro" }.follows(tray)
+  expect not Tray { ..tray, number: 9 }.follows(tray)
+}
+
 test "a later comparison can't change a pick" {
   var claimed = planned(6)
   claimed.mark_ready("pia", claimed.claim_to_prepare("pia", luck_of(0)))

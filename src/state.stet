@@ -2,7 +2,7 @@
 import server/saved_state { Tx }
 import server/store
 import ./coffee { Coffee, Kind }
-import ./comparison { Comparison }
+import ./comparison { Actor, Comparison }
 import ./session { Session, TrayId }
 
 pub type Duty = buyer | preparer | taster
@@ -35,6 +35,16 @@ pub fn State.duties_of(self, member_id: Str) -> List<Duty> {
 pub fn State.is_buyer(self, member_id: Str) -> Bool { @duties_of(member_id).has(:buyer) }
 
 pub fn State.session_of(self, member_id: Str) -> Session { @sessions.get(member_id) else Session() }
+
+fn State.actor(self, member_id: Str) -> Actor {
+  duties = @duties_of(member_id)
+  Actor {
+    id: member_id,
+    is_buyer: duties.has(:buyer),
+    is_preparer: duties.has(:preparer),
+    is_taster: duties.has(:taster),
+  }
+}
 
 fn State.is_tasting(self, taster: Text, tray: TrayId) -> Bool {
   @comparisons.get(tray.comparison_id) is some(row) and row.held_trays().has((taster, tray.number))
@@ -94,6 +104,13 @@ pub State is saved_state.Stored {
     })
 
     tx.guard_rule("a session's count never falls, and its rest is never cut short", rest_is_kept)
+
+    actor = before.actor(tx.user_id)
+    is_own_work = comparisons.all_changes(before.comparisons, (_, was, now) => {
+      now is not some(later) or later.is_work_of(actor, was else Comparison(later.plan))
+    })
+
+    tx.guard_rule("people work only on their own trays, and only in their duties", is_own_work)
   }
 }
 

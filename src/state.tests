@@ -144,3 +144,34 @@ test "a session's count never falls, and its rest is never cut short" {
   backdated = session_after(6, noon - 1ms)
   expect broken_rule_at(now, before, "tito", state => state.sessions.put("tito", backdated)) == rule
 }
+
+// Tito has the first tray, the second needs remaking, and the third is ready.
+test "people work only on their own trays, and only in their duties" {
+  rule = "people work only on their own trays, and only in their duties"
+  var before = tasting()
+  changes.change_comparison(edit before, "first", noon, row => {
+    _ = row.claim_to_prepare("pia", luck)
+    row.mark_ready("pia", row.claim_to_prepare("pia", luck))
+    row.discard("pia", is_buyer: false, 2)
+  })
+
+  (step, owner, duty) = each(
+    ("prepare", "pedro", Duty.preparer),
+    ("taste", "tere", Duty.taster),
+    ("pick", "tito", Duty.taster),
+    ("discard", "ana", Duty.buyer),
+  )
+  (caller, held) = (each(owner, "nadia"), each(Duty.all))
+  before.people.put(caller, Person { name: caller, duties: [held] })
+  broken = broken_rule(before, caller, state => {
+    changes.change_comparison(edit state, "first", noon, row => match step {
+      "prepare" => _ = row.claim_to_prepare(owner, luck)
+      "taste" => _ = row.claim_to_taste(owner)
+      "pick" => row.pick(owner, 1, 101)
+      else => row.discard(owner, is_buyer: true, 1)
+    })
+  })
+
+  is_allowed = held == duty and (caller == owner or step == "discard")
+  expect broken == if is_allowed { "" } else { rule }
+}
