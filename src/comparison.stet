@@ -107,6 +107,9 @@ pub type Refusal =
   | no_such_cup
 
 pub fn Comparison.cancel(edit self) {
+  claim succeeds == (old @status() is :open)
+  claim if succeeds { @status() is :canceled }
+
   if @status() is not :open { fail Refusal.closed }
   @is_canceled = true
 }
@@ -206,6 +209,14 @@ fn least_used(trays: [Tray], luck: Draw) -> Order {
 }
 
 pub fn Comparison.mark_ready(edit self, preparer: Str, number: Int) {
+  claim succeeds
+    == ((old self).open_tray(number) is some(tray)
+      and tray.stage is :preparing
+      and tray.preparer == preparer)
+  claim if succeeds {
+    any tray in @trays { tray.number == number and tray.stage is :ready }
+  }
+
   at = @place_to_change(number)
   if @trays[at].preparer != preparer { fail Refusal.not_your_tray }
   if @trays[at].stage is not :preparing { fail Refusal.wrong_stage }
@@ -215,11 +226,25 @@ pub fn Comparison.mark_ready(edit self, preparer: Str, number: Int) {
 // Gives up on a tray that was spilled or abandoned, so that it can be made again. Whoever has it
 // may do that, and so may a buyer.
 pub fn Comparison.discard(edit self, person: Str, is_buyer: Bool, number: Int) {
+  claim succeeds
+    == ((old self).open_tray(number) is some(tray)
+      and tray.stage is :preparing | :ready | :tasting
+      and (is_buyer or (tray.taster else tray.preparer) == person))
+  claim if succeeds {
+    any tray in @trays { tray.number == number and tray.stage is :discarded }
+  }
+
   at = @place_to_change(number)
   holder = @trays[at].taster else @trays[at].preparer
   if not is_buyer and holder != person { fail Refusal.not_your_tray }
   if @trays[at].stage is :tasted | :discarded { fail Refusal.wrong_stage }
   @trays[at].stage = :discarded
+}
+
+// The tray that has this number, if the comparison is still open.
+spec fn Comparison.open_tray(self, number: Int) -> Tray? {
+  if @status() is not :open { return none }
+  @trays[try @trays.find_where(tray => tray.number == number)]
 }
 
 // Where a tray is in the list. It fails if the comparison can no longer change.
@@ -238,6 +263,12 @@ pub fn Comparison.claim_to_taste(edit self, taster: Str) -> Size {
       tray.stage is :ready and not tray.earlier_tasters.has(taster)
     })
 
+  claim if succeeds {
+    any tray in @trays {
+      tray.number == result and tray.stage is :tasting and tray.taster == some(taster)
+    }
+  }
+
   if @status() is not :open { fail Refusal.closed }
   if @preparers.has(taster) { fail Refusal.prepared_here }
   if not @trays.any(tray => tray.stage == :ready) { fail Refusal.nothing_to_taste }
@@ -251,6 +282,11 @@ pub fn Comparison.claim_to_taste(edit self, taster: Str) -> Size {
 
 // Records which cup the taster thinks is the odd one.
 pub fn Comparison.pick(edit self, taster: Str, number: Int, code: Code) {
+  claim succeeds
+    == ((old self).open_tray(number) is some(tray)
+      and tray.stage is :tasting
+      and tray.taster == some(taster)
+      and tray.codes.has(code))
   claim if succeeds {
     any tray in @trays {
       tray.number == number
@@ -271,6 +307,19 @@ pub fn Comparison.pick(edit self, taster: Str, number: Int, code: Code) {
 
 // The taster and the number of each tray that someone is tasting now.
 pub fn Comparison.held_trays(self) -> List<(Text, Size)> {
+  // The sessions and the rules on them both go by this list, so it mustn't miss a tray.
+  claim every tray in @trays {
+    if @status() is :open and tray.stage is :tasting and tray.taster is some(taster) {
+      result.has((taster, tray.number))
+    }
+  }
+
+  claim every held in result {
+    @status() is :open and any tray in @trays {
+      tray.stage is :tasting and tray.taster == some(held.0) and tray.number == held.1
+    }
+  }
+
   if @status() is not :open { return [] }
   @trays.filter(tray => tray.stage == :tasting).filter_map(tray => (try tray.taster, tray.number))
 }
@@ -320,6 +369,14 @@ pub fn Comparison.trays_for(self, person: Str) -> List<TrayView> {
           or (view.preparer == person and @preparers.has(person) and not @tasters.has(person)))
         and (view.pick is none or view.taster == some(person))
     }
+  }
+
+  // What a preparer is told to pour is what the pick will be judged against.
+  claim result.size == @trays.size
+  claim every at, tray in @trays {
+    result[at].number == tray.number
+      and result[at].codes == tray.codes
+      and if tray.preparer == person { result[at].key == tray.order }
   }
 
   is_finished = @status() is :finished
