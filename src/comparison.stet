@@ -75,6 +75,7 @@ pub type Comparison {
     if tray.taster is some(taster) { not tray.earlier_tasters.has(taster) }
   }
   claim every method { @follows(old self) }
+  claim every method { @plan == old @plan }
 
 pub Comparison is store.Row, Equal
 
@@ -166,6 +167,7 @@ fn Tray.is_work_of(self, actor: Actor) -> Bool {
 pub fn Comparison.claim_to_prepare(edit self, preparer: Str, luck: Draw) -> Size {
   claim succeeds
     == (old @status() is :open and old @left_to_prepare() > 0 and not (old @tasters).has(preparer))
+  claim if succeeds { @status() is :open }
 
   // The new tray's cups are charged for, and so are those of a tray that it replaces.
   claim if succeeds {
@@ -190,8 +192,8 @@ pub fn Comparison.claim_to_prepare(edit self, preparer: Str, luck: Draw) -> Size
     @replaced.push(same_order)
     @trays[at] = Tray { number, order: same_order, codes: luck.codes, preparer, earlier_tasters }
     prove every kind in Kind.all {
-      @trays.sum(tray => tray.order.cups_of(kind))
-        == (old @trays).sum(tray => tray.order.cups_of(kind))
+      @trays.count(tray => tray.order.pair_kind == kind)
+        == (old @trays).count(tray => tray.order.pair_kind == kind)
     }
 
     prove @trays[at].number == number
@@ -407,28 +409,46 @@ pub fn Comparison.booking(self, kind: Kind) -> Booking {
   }
 
   claim result.set_aside + result.used >= @plan.grams_per_cup * @cups_poured(kind)
+  claim result.set_aside.units == @plan.grams_per_cup.units * @cups_held()
+  claim result.used.units == @plan.grams_per_cup.units * @cups_charged(kind)
 
-  if @status() is :open {
-    Booking { set_aside: @plan.grams_per_cup * @cups_set_aside() }
-  } else {
-    Booking { used: @plan.grams_per_cup * @cups_poured(kind) }
+  Booking {
+    set_aside: @plan.grams_per_cup * @cups_held(),
+    used: @plan.grams_per_cup * @cups_charged(kind),
   }
+}
+
+// The two parts of a booking, in cups.
+pub fn Comparison.cups_held(self) -> Int {
+  if @status() is :open { @cups_set_aside() } else { 0 }
+}
+
+pub fn Comparison.cups_charged(self, kind: Kind) -> Int {
+  if @status() is :open { 0 } else { @cups_poured(kind) }
 }
 
 fn Comparison.cups_set_aside(self) -> Int { order.most_cups_for(@plan.trays) + 2 * @replaced.size }
 
 fn Comparison.cups_poured(self, kind: Kind) -> Int {
+  claim result
+    == @trays.sum(tray => tray.order.cups_of(kind)) + @replaced.sum(wasted => wasted.cups_of(kind))
   claim 0 <= result <= @cups_set_aside()
 
+  // A tray has one cup of each coffee, and a second of one of them. The proof of the rule on saved
+  // grams can follow these counts, where it can't follow a sum.
+  seconds = @trays.count(tray => tray.order.pair_kind == kind)
+  wasted_seconds = @replaced.count(wasted => wasted.pair_kind == kind)
   proof cups_by_order(@trays, kind)
-  @trays.sum(tray => tray.order.cups_of(kind)) + @replaced.sum(wasted => wasted.cups_of(kind))
+  prove @trays.size + seconds <= order.most_cups_for(@trays.size) by { cases kind }
+  prove order.most_cups_for(@trays.size) <= order.most_cups_for(@plan.trays)
+  @trays.size + seconds + @replaced.size + wasted_seconds
 }
 
 proof fn cups_by_order(trays: [Tray], kind: Kind) {
   require trays.size <= 500
   claim trays.size == Order.all.sum(each => uses(trays, each))
-  claim trays.sum(tray => tray.order.cups_of(kind))
-    == Order.all.sum(each => uses(trays, each) * each.cups_of(kind))
+  claim trays.count(tray => tray.order.pair_kind == kind)
+    == Order.all.sum(each => if each.pair_kind == kind { uses(trays, each) } else { 0 })
 
   if trays.size > 0 { cups_by_order(trays[..trays.size - 1], kind) }
 }

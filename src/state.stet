@@ -58,20 +58,25 @@ pub State is saved_state.Stored {
     State { people, coffees, comparisons, sessions } = after
 
     set_by_admin = people.all_changes(before.people, (_, _, _) => tx.role >= admin_role)
-    tx.guard_rule("only the admin gives out duties", set_by_admin)
+    kept_set_by_admin = tx.keeps_rule("only the admin gives out duties", set_by_admin)
+    proved require kept_set_by_admin
 
     is_buyer = before.is_buyer(tx.user_id)
     stocked_by_buyer = coffees.all_changes(before.coffees, (_, was, now) => {
       is_buyer or was?.received == now?.received
     })
 
-    tx.guard_rule("only a buyer adds coffee or writes it off", stocked_by_buyer)
+    kept_stocked_by_buyer =
+      tx.keeps_rule("only a buyer adds coffee or writes it off", stocked_by_buyer)
+    proved require kept_stocked_by_buyer
 
     planned_by_buyer = comparisons.all_changes(before.comparisons, (_, was, now) => {
       is_buyer or was?.is_canceled == now?.is_canceled
     })
 
-    tx.guard_rule("only a buyer plans or cancels a comparison", planned_by_buyer)
+    kept_planned_by_buyer =
+      tx.keeps_rule("only a buyer plans or cancels a comparison", planned_by_buyer)
+    proved require kept_planned_by_buyer
 
     record_stands = comparisons.all_changes(before.comparisons, (_, was, now) => match (was, now) {
       (some(earlier), some(later)) => later.follows(earlier)
@@ -79,10 +84,14 @@ pub State is saved_state.Stored {
       (none, _) => true
     })
 
-    tx.guard_rule("a comparison's record is never rewritten", record_stands)
+    kept_record_stands = tx.keeps_rule("a comparison's record is never rewritten", record_stands)
+    proved require kept_record_stands
 
-    grams_add_up = Kind.all.all(kind => bookings_add_up(before, after, kind))
-    tx.guard_rule("a coffee's grams are those that its comparisons have booked", grams_add_up)
+    grams_add_up =
+      bookings_add_up(before, after, :sample) and bookings_add_up(before, after, :delivery)
+    kept_grams_add_up =
+      tx.keeps_rule("a coffee's grams are those that its comparisons have booked", grams_add_up)
+    proved require kept_grams_add_up
 
     is_counted = comparisons.all_changes(before.comparisons, (id, _, now) => {
       (now?.held_trays() else []).all(((taster, number)) => {
@@ -103,22 +112,26 @@ pub State is saved_state.Stored {
       now is some(later) and later.follows(was else Session(), tx.now)
     })
 
-    tx.guard_rule("a session's count never falls, and its rest is never cut short", rest_is_kept)
+    kept_rest_is_kept =
+      tx.keeps_rule("a session's count never falls, and its rest is never cut short", rest_is_kept)
+    proved require kept_rest_is_kept
 
     actor = before.actor(tx.user_id)
     is_own_work = comparisons.all_changes(before.comparisons, (_, was, now) => {
       now is not some(later) or later.is_work_of(actor, was else Comparison(later.plan))
     })
 
-    tx.guard_rule("people work only on their own trays, and only in their duties", is_own_work)
+    kept_is_own_work =
+      tx.keeps_rule("people work only on their own trays, and only in their duties", is_own_work)
+    proved require kept_is_own_work
   }
 }
 
-fn bookings_add_up(before: State, after: State, kind: Kind) -> Bool {
+inline fn bookings_add_up(before: State, after: State, kind: Kind) -> Bool {
   set_aside_adds_up = after.comparisons.totals_match(
     before.comparisons,
     key: row => row.plan.coffee_id(kind),
-    amount: row => row.booking(kind).set_aside.units,
+    amount: row => units_in(row, row.cups_held()),
     totals: after.coffees,
     totals_before: before.coffees,
     total: stock => if stock.kind == kind { stock.set_aside.units } else { 0 },
@@ -127,11 +140,17 @@ fn bookings_add_up(before: State, after: State, kind: Kind) -> Bool {
   used_adds_up = after.comparisons.totals_match(
     before.comparisons,
     key: row => row.plan.coffee_id(kind),
-    amount: row => row.booking(kind).used.units,
+    amount: row => units_in(row, row.cups_charged(kind)),
     totals: after.coffees,
     totals_before: before.coffees,
     total: stock => if stock.kind == kind { stock.used.units } else { 0 },
   )
 
   set_aside_adds_up and used_adds_up
+}
+
+// Hundredths of a gram. The rule's proof needs an answer for any row, so one that would overflow
+// counts as more than any coffee has.
+fn units_in(row: Comparison, cups: Int) -> Int {
+  row.plan.grams_per_cup.units.checked_mul(cups) else Int.max_value()
 }
