@@ -4,7 +4,7 @@ import error
 import ./coffee { Booking, Kind }
 import ./comparison { Comparison, Plan }
 import ./refusals
-import ./session { TrayId }
+import ./session { Session, TrayId }
 import ./state { State }
 
 pub fn add_comparison(edit state: State, id: Str, take plan: Plan) -> Comparison {
@@ -27,7 +27,7 @@ pub fn change_comparison<T: Owned>(
   outcome = step(edit after) catch reason { fail refusals.of_comparison(reason) }
   rebook(edit state, after, :sample, was: before.booking(:sample))
   rebook(edit state, after, :delivery, was: before.booking(:delivery))
-  update_sessions(edit state, id, before, after, now)
+  update_sessions(edit state, id, before.held_trays(), after.held_trays(), now)
   state.comparisons.put(id, after)
   outcome
 }
@@ -40,8 +40,41 @@ fn rebook(edit state: State, changed: Comparison, kind: Kind, was: Booking) {
   state.coffees.put(id, stock)
 }
 
-fn update_sessions(edit state: State, id: Str, before: Comparison, after: Comparison, now: Moment) {
-  (held_before, held_after) = (before.held_trays(), after.held_trays())
+fn update_sessions(
+  edit state: State,
+  id: Str,
+  held_before: [(Text, Size)],
+  held_after: [(Text, Size)],
+  now: Moment,
+) {
+  // A tray that's been taken is in its taster's session.
+  claim if succeeds {
+    every held in held_after {
+      held_before.has(held)
+        or state.sessions.row(held.0)?.holding == some(TrayId { comparison_id: id, number: held.1 })
+    }
+  }
+
+  // No session is removed, and each changes only as a session may. At the last Moment that there
+  // is, adding an hour does nothing, but a change's time is never that late.
+  claim if succeeds and now + 1h > now {
+    every taster: Text {
+      state.sessions.row(taster) == (old state).sessions.row(taster)
+        or (state.sessions.row(taster) is some(later)
+          and later.follows((old state).sessions.row(taster) else Session(), now))
+    }
+  }
+
+  // Whoever had a tray still has it, unless they've put one down here.
+  claim if succeeds {
+    every taster: Text {
+      if (old state).sessions.row(taster)?.holding is some(tray) {
+        state.sessions.row(taster)?.holding == some(tray)
+          or any held in held_before { held.0 == taster and not held_after.has(held) }
+      }
+    }
+  }
+
   for (taster, _) in held_before.filter(held => not held_after.has(held)) {
     var current = state.session_of(taster)
     current.put_down(now)

@@ -50,6 +50,19 @@ fn State.is_tasting(self, taster: Text, tray: TrayId) -> Bool {
   @comparisons.get(tray.comparison_id) is some(row) and row.held_trays().has((taster, tray.number))
 }
 
+// Each tray that's being tasted is the one that its taster's session holds.
+pub spec fn State.sessions_match_trays(self) -> Bool {
+  every id: Text {
+    if @comparisons.row(id) is some(row) {
+      every held in row.held_trays() {
+        @sessions.row(held.0)?.holding == some(TrayId { comparison_id: id, number: held.1 })
+      }
+    }
+  }
+}
+
+pub proof fn new_sessions_match_trays() { claim State {}.sessions_match_trays() }
+
 pub State is saved_state.Stored {
   keeps_members = true
 
@@ -124,6 +137,13 @@ pub State is saved_state.Stored {
     kept_is_own_work =
       tx.keeps_rule("people work only on their own trays, and only in their duties", is_own_work)
     proved require kept_is_own_work
+
+    // The two guarded rules are proved from a fact that every change keeps true.
+    if not tx.skips_proof {
+      proved require if before.sessions_match_trays() { after.sessions_match_trays() }
+      proved require if before.sessions_match_trays() { is_counted }
+      proved require if before.sessions_match_trays() { is_still_counted }
+    }
   }
 }
 
