@@ -1,5 +1,7 @@
 // One comparison of a delivery with its sample. Its trays are private to this module, so the rest
 // of the program sees a key only through `trays_for`.
+part secrecy
+
 import server/store
 import ./binomial { Significance, Verdict }
 import ./coffee { Booking, Grams, Kind }
