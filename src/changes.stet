@@ -1,7 +1,8 @@
 // The one way that a comparison is saved, which keeps its coffees and its tasters' sessions in
 // step with it.
 import error
-import ./coffee { Booking, Kind }
+import server/store
+import ./coffee { Booking, Coffee, Kind }
 import ./comparison { Comparison, Plan }
 import ./refusals
 import ./session { Session, TrayId }
@@ -9,8 +10,8 @@ import ./state { State }
 
 pub fn add_comparison(edit state: State, id: Str, take plan: Plan) -> Comparison {
   added = Comparison(plan)
-  rebook(edit state, added, :sample, was: Booking {})
-  rebook(edit state, added, :delivery, was: Booking {})
+  rebook(edit state.coffees, added.plan, :sample, Booking {}, added.booking(:sample))
+  rebook(edit state.coffees, added.plan, :delivery, Booking {}, added.booking(:delivery))
   state.comparisons.insert(id, added)
   added
 }
@@ -25,23 +26,35 @@ pub fn change_comparison<T: Owned>(
   before = error.found(state.comparisons.get(id))
   var after = copy before
   outcome = step(edit after) catch reason { fail refusals.of_comparison(reason) }
-  rebook(edit state, after, :sample, was: before.booking(:sample))
-  rebook(edit state, after, :delivery, was: before.booking(:delivery))
-  update_sessions(edit state, id, before.held_trays(), after.held_trays(), now)
+  rebook(edit state.coffees, after.plan, :sample, before.booking(:sample), after.booking(:sample))
+  rebook(
+    edit state.coffees,
+    after.plan,
+    :delivery,
+    before.booking(:delivery),
+    after.booking(:delivery),
+  )
+  update_sessions(edit state.sessions, id, before.held_trays(), after.held_trays(), now)
   state.comparisons.put(id, after)
   outcome
 }
 
-fn rebook(edit state: State, changed: Comparison, kind: Kind, was: Booking) {
-  id = changed.plan.coffee_id(kind)
-  var stock = state.coffees.get(id) else fail refusals.no_such_coffee(kind)
+fn rebook(
+  edit coffees: store.Table<Text, Coffee>,
+  plan: Plan,
+  kind: Kind,
+  was: Booking,
+  now: Booking,
+) {
+  id = plan.coffee_id(kind)
+  var stock = coffees.get(id) else fail refusals.no_such_coffee(kind)
   if stock.kind != kind { fail refusals.no_such_coffee(kind) }
-  stock.rebook(was, changed.booking(kind)) catch reason { fail refusals.of_stock(reason) }
-  state.coffees.put(id, stock)
+  stock.rebook(was, now) catch reason { fail refusals.of_stock(reason) }
+  coffees.put(id, stock)
 }
 
 fn update_sessions(
-  edit state: State,
+  edit sessions: store.Table<Text, Session>,
   id: Str,
   held_before: [(Text, Size)],
   held_after: [(Text, Size)],
@@ -51,7 +64,7 @@ fn update_sessions(
   claim if succeeds {
     every held in held_after {
       held_before.has(held)
-        or state.sessions.row(held.0)?.holding == some(TrayId { comparison_id: id, number: held.1 })
+        or sessions.row(held.0)?.holding == some(TrayId { comparison_id: id, number: held.1 })
     }
   }
 
@@ -59,34 +72,34 @@ fn update_sessions(
   // is, adding an hour does nothing, but a change's time is never that late.
   claim if succeeds and now + 1h > now {
     every taster: Text {
-      state.sessions.row(taster) == (old state).sessions.row(taster)
-        or (state.sessions.row(taster) is some(later)
-          and later.follows((old state).sessions.row(taster) else Session(), now))
+      sessions.row(taster) == (old sessions).row(taster)
+        or (sessions.row(taster) is some(later)
+          and later.follows((old sessions).row(taster) else Session(), now))
     }
   }
 
   // Whoever had a tray still has it, unless they've put one down here.
   claim if succeeds {
     every taster: Text {
-      if (old state).sessions.row(taster)?.holding is some(tray) {
-        state.sessions.row(taster)?.holding == some(tray)
+      if (old sessions).row(taster)?.holding is some(tray) {
+        sessions.row(taster)?.holding == some(tray)
           or any held in held_before { held.0 == taster and not held_after.has(held) }
       }
     }
   }
 
   for (taster, _) in held_before.filter(held => not held_after.has(held)) {
-    var current = state.session_of(taster)
+    var current = sessions.get(taster) else Session()
     current.put_down(now)
-    state.sessions.put(taster, current)
+    sessions.put(taster, current)
   }
 
   for (taster, number) in held_after.filter(held => not held_before.has(held)) {
-    var current = state.session_of(taster)
+    var current = sessions.get(taster) else Session()
     current.take_tray(TrayId { comparison_id: id, number }, now) catch reason {
       fail refusals.of_session(reason)
     }
 
-    state.sessions.put(taster, current)
+    sessions.put(taster, current)
   }
 }

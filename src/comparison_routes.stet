@@ -9,7 +9,7 @@ import ./changes
 import ./coffee { Grams }
 import ./comparison { Comparison, Dose, Plan, Status, TrayCount }
 import ./paging { PageSize }
-import ./state { database, Duty }
+import ./state { database, Duty, State }
 
 pub fn add_routes(edit router: http.Router<Text>) {
   router.read("GET /comparisons", list)
@@ -18,7 +18,7 @@ pub fn add_routes(edit router: http.Router<Text>) {
   router.write("POST /comparisons/:id/cancel", cancel)
 }
 
-data Progress is Json {
+pub data Progress is Json {
   to_prepare: Int,
   preparing: Int,
   ready: Int,
@@ -27,10 +27,10 @@ data Progress is Json {
   discarded: Int,
 }
 
-type Finding = different | no_difference_found
+pub type Finding = different | no_difference_found
 
 // The counts are decimal text, since most JSON readers would round such long numbers.
-data VerdictReply is Json {
+pub data VerdictReply is Json {
   finding: Finding,
   correct: Int,
   ways_as_good: Text,
@@ -48,7 +48,7 @@ fn verdict_reply(verdict: Verdict) -> VerdictReply {
   }
 }
 
-data ComparisonReply is Json {
+pub data ComparisonReply is Json {
   id: Text,
   status: Status,
   sample_id: Text,
@@ -100,10 +100,13 @@ fn list(caller: SignedIn<Text>, request: Request, wanted: Wanted) -> Comparisons
 }
 
 fn show(caller: SignedIn<Text>, request: Request, id: Str) -> ComparisonReply {
-  database.read(request, state => {
-    access.require_duty(state, caller.id, Duty.all)
-    reply_for(id, error.found(state.comparisons.get(id)))
-  })
+  database.read(request, state => answer_show(state, caller.id, id))
+}
+
+// Put any new logic here, where privacy.stet's proof covers it.
+pub fn answer_show(state: State, member_id: Str, id: Str) -> ComparisonReply {
+  access.require_duty(state, member_id, Duty.all)
+  reply_for(id, error.found(state.comparisons.get(id)))
 }
 
 data NewComparison is Json {

@@ -12,6 +12,7 @@ import server/saved_state
 import ./accounts
 import ./coffee_routes
 import ./comparison_routes
+import ./privacy
 import ./state { admin_role, database }
 import ./tray_routes
 

@@ -1,5 +1,5 @@
 // Proves that what a comparison shows, and how it takes each step, doesn't depend on its keys.
-// None of this runs.
+// privacy.stet carries that on to the replies and the saved data. None of this runs.
 part of comparison
 
 // Whether the two have had the same history, apart from the orders that their trays were given.

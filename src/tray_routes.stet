@@ -21,9 +21,14 @@ pub fn add_routes(edit router: http.Router<Text>) {
 }
 
 // A cup has `kind`, `coffee` and `grams` only for those who may know the key.
-data CupReply is Json { code: Code, kind: Kind? = none, coffee: Text? = none, grams: Grams? = none }
+pub data CupReply is Json {
+  code: Code,
+  kind: Kind? = none,
+  coffee: Text? = none,
+  grams: Grams? = none,
+}
 
-data TrayReply is Json {
+pub data TrayReply is Json {
   number: Int,
   stage: Text,
   cups: List<CupReply>,
@@ -58,7 +63,7 @@ fn name_of(state: State, member_id: Str) -> Text {
 }
 
 // One tray, as a member sees it just after they've changed it.
-fn changed_tray(state: State, member_id: Str, id: Str, number: Int) -> TrayReply {
+pub fn changed_tray(state: State, member_id: Str, id: Str, number: Int) -> TrayReply {
   shown = error.found(state.comparisons.get(id))
   reply_for(
     state,
@@ -67,15 +72,18 @@ fn changed_tray(state: State, member_id: Str, id: Str, number: Int) -> TrayReply
   )
 }
 
-data TraysReply is Json { trays: List<TrayReply> }
+pub data TraysReply is Json { trays: List<TrayReply> }
 
 fn list(caller: SignedIn<Text>, request: Request, id: Str) -> TraysReply {
-  database.read(request, state => {
-    access.require_duty(state, caller.id, Duty.all)
-    shown = error.found(state.comparisons.get(id))
-    trays = access.listed_trays(state, caller.id, shown)
-    TraysReply { trays: trays.map(tray => reply_for(state, shown, tray)) }
-  })
+  database.read(request, state => answer_list(state, caller.id, id))
+}
+
+// Put any new logic here, where privacy.stet's proof covers it.
+pub fn answer_list(state: State, member_id: Str, id: Str) -> TraysReply {
+  access.require_duty(state, member_id, Duty.all)
+  shown = error.found(state.comparisons.get(id))
+  trays = access.listed_trays(state, member_id, shown)
+  TraysReply { trays: trays.map(tray => reply_for(state, shown, tray)) }
 }
 
 fn claim_to_prepare(caller: SignedIn<Text>, request: Request, id: Str) -> Response {
