@@ -30,7 +30,9 @@
    never change.
 5. The verdict comes from exact binomial counts.
 6. We never promise or pour more coffee than we have, and every gram is accounted for.
-7. Nobody is given more than six trays without an hour's rest.
+7. Nobody is given more than six trays without an hour's rest. No change lowers a session's count
+   before that hour is over, or starts the hour early.
+8. People prepare and taste only in their own name, and only with that duty.
 
 ## Other rules
 - A plan is refused if even a perfect score couldn't reach its significance, as with two trays at

@@ -56,7 +56,7 @@ more than the plan's `significance`.
 | `POST /comparisons/:id/cancel` | buyer | Ends it with no verdict |
 | `POST /comparisons/:id/prepare` | preparer | Claims a tray, and says what goes in each cup, from the left |
 | `POST /comparisons/:id/trays/:number/ready` | its preparer | Offers it to the tasters |
-| `POST /comparisons/:id/taste` | taster | Claims a tray that's ready, and gives its codes |
+| `POST /comparisons/:id/taste` | taster | Claims a tray that's ready, but no remake of their own, and gives its codes |
 | `POST /comparisons/:id/trays/:number/pick` | its taster | `code` of the odd cup |
 | `POST /comparisons/:id/trays/:number/discard` | its holder, buyer | Gives up on a tray, which is then made again |
 | `GET /comparisons/:id/trays` | any duty | A buyer gets all of them, and others their own |
@@ -67,35 +67,65 @@ A refusal looks like `{"error": "needs_rest", "message": "…"}`. To retry a wri
 an `Idempotency-Key` header.
 
 ## What's proved
-These are about the code that keeps a comparison, a coffee or a session, for every input.
+**Of the code that keeps a comparison, a coffee or a session,** for every input:
 - No account both prepares and tastes in one comparison, so none tastes a tray that it prepared.
 - Nobody is given the remake of a tray that they've held to taste, however often it's remade.
 - Until a comparison has finished, its view of the trays gives a key only to that tray's preparer,
-  and a pick only to its taster. The coffee that it sets aside doesn't depend on the keys.
+  and a pick only to its taster. A preparer's view has the key that the pick is judged against.
 - A tray has two cups alike and one different. The six orders are used equally often, give or take
   one, after every claim. A discarded tray and its remake count as one.
+- A comparison takes a claim, a ready tray, a pick, a discard or a cancel exactly when it's valid.
 - There's a verdict exactly when all the planned trays have been tasted, and the comparison wasn't
-  canceled. No step changes the plan or a tasted tray.
+  canceled.
 - The verdict counts the picks that left two cups alike. Its two counts are exact, and it finds a
   difference exactly when their ratio is within the significance.
 - A coffee's grams set aside and used never exceed what came in. A comparison never pours more than
   it has set aside, and each tray that's claimed adds its cups to what will be charged.
 - A session takes a tray exactly when it isn't holding one, and has had under six or an hour's rest.
 
-## What's checked at run time, or only tested
-Each change is checked before it's saved: only the admin gives out duties, only a buyer stocks, plans
-or cancels, no comparison is removed or rewritten, each coffee's grams match its comparisons, and each
-tray that's being tasted is in its taster's session. A tray's three codes are checked to be different.
+**Of what every route saves,** including any that's added later (src/state.stet):
+- Only the admin gives out duties, and only a buyer stocks, plans or cancels.
+- A tray is claimed, made ready or picked only in the caller's own name, and under the right duty.
+  Only its holder or a buyer discards it.
+- No comparison is removed. Its plan, its orders and its tasted trays never change, and a closed one
+  doesn't change at all.
+- Each coffee's grams set aside and used move by just as much as its comparisons' do.
+- A tray that's being tasted is in its taster's session, and stays there until it's put down. This
+  proof starts from an empty store, so data from an earlier release is taken to agree with it.
+- Each tray that a session takes adds to its count. The count falls only after an hour with no tray
+  in hand, and that hour can't be backdated. So nobody takes seven trays without such an hour.
 
-The rest is only tested: that each route passes the right person, checks their duty and sends the
-right fields, that putting a tray down reaches the session, that the orders are drawn fairly, the
-rounded `p_value`, and what happens in races, crashes and retries.
+These are also checked as each change is saved. Their proofs take the store library at its word, and
+the hour is by the server's clock.
+
+**Of the keys of an open comparison** (src/secrecy.stet and src/privacy.stet), with any other keys in
+their place:
+- Each step is taken or refused alike, and changes everything but the keys alike.
+- Saving a step that leaves it open is refused alike, and leaves the same stock and sessions.
+- `GET /comparisons/:id` replies or refuses alike. So does `GET /comparisons/:id/trays`, and the
+  tray that a step sends back is the same, for anyone who hasn't prepared in it.
+
+Those are separate proofs. That the routes that write just join them up is only tested, and so are
+the other routes, such as the list of comparisons. The test plays one scene on two servers with
+different keys, and compares all that a buyer and two tasters are sent. Nothing covers how long a
+reply takes.
+
+## What's checked at run time, or only tested
+A tray's three codes are checked to be different as they're drawn.
+
+The rest is only tested: that a route accepts a valid request, and saves what was asked for; that a
+read passes the right person and checks their duty; that replies have the right fields; that putting
+a tray down frees its taster; that each tray gets fair luck of its own, and its codes say nothing of
+its order; the rounded `p_value`; and what happens in races, crashes and retries.
 
 ## Where the secrecy stops
 Trays 1 to 6, 7 to 12 and so on each have all six orders, and a taster sees the numbers. So someone
 who is sure of five keys in a run knows the sixth, and fewer still improve a guess. The verdict
 counts every guess as one in three all the same. To keep the clues small, spread each run over
 several tasters who don't confer. One run says nothing about another.
+
+Canceling charges for the cups that were poured, so the stock then shows how many trays had each
+coffee twice. It doesn't show where an odd cup was, and nobody tastes those trays afterward.
 
 Nothing can stop a preparer from telling a taster the key, or the admin from giving duties to one
 person's two accounts. Whoever can read the data folder can read the keys.
