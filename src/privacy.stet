@@ -75,6 +75,8 @@ pub fn saving_hides_keys(
   twin.comparisons.put(id, other)
   proof comparison.progress_hides_keys(row, other)
   proof comparison.progress_hides_keys(next, other_next)
+
+  // This is all that saving reads of a comparison.
   prove identical(next.plan, other_next.plan)
   prove identical(row.booking(:sample), other.booking(:sample))
   prove identical(row.booking(:delivery), other.booking(:delivery))

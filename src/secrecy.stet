@@ -56,8 +56,6 @@ pub proof fn trays_hide_keys(first: Comparison, second: Comparison, person: Str)
   require first.differs_only_in_keys(second) and first.status() is not :finished
   require not first.has_prepared(person)
   claim first.trays_for(person) == second.trays_for(person)
-
-  progress_hides_keys(first, second)
 }
 
 // ## Steps
@@ -164,7 +162,6 @@ pub fn canceling_hides_keys(edit first: Comparison, edit second: Comparison) -> 
   proved require first.differs_only_in_keys(second)
   claim result
 
-  proof progress_hides_keys(first, second)
   ending = outcome(() => first.cancel())
   other_ending = outcome(() => second.cancel())
   proof_only(ending == other_ending and first.differs_only_in_keys(second))
