@@ -4,11 +4,17 @@
 - **Is it all right that the balance gives clues to the keys?** The spec asks both for secret keys and
   for orders that are used equally often, and the two pull apart. Here the balance holds after every
   claim, so trays 1 to 6, 7 to 12 and so on each have all six orders, and a taster sees the numbers.
-  Someone who is sure of five keys in a run knows the sixth, and each one improves a guess. Even
-  blind guesses gain a little: three different places on three trays are all right once in 15 times,
-  and the verdict counts that as once in 27. Balancing only the whole plan would thin the clues in a
-  long comparison, but could leave a canceled one unbalanced. Giving a taster one tray in each run
-  would end them, but take six tasters. Neither is done.
+  Someone who is sure of five keys in a run knows the sixth, and each one improves a guess. Blind
+  guesses gain too, so **identical coffees can be called different more often than the significance
+  allows.** If the picks go left, middle, right and round again, that happens up to 6.7% of the time
+  at 0.05, 1.7% at 0.01 and 0.37% at 0.001. More trays don't cure it: it's 6.2% with 500 at 0.05.
+  Picks that are made at random keep to the significance. Balancing only the whole plan would thin
+  the clues in a long comparison, but not a short one, and could leave a canceled one unbalanced.
+  Giving a taster one tray in each run would end them, but take six tasters. Neither is done.
+- **Should remakes be limited?** There's no limit, and no buyer has to agree. So one preparer who
+  keeps claiming and discarding can have nearly all of a coffee's free grams counted as poured, and a
+  taster can discard each tray that they're unsure of, in place of guessing. A buyer sees how many
+  were discarded, but not by whom. A limit would also stop an honest comparison with many spills.
 - **May someone prepare one tray of a comparison and taste another?** The spec only forbids tasting
   your own tray. But the orders are balanced, so whoever has set out five trays of six can work out
   the sixth's key, and even one key improves a guess. So here each person either prepares or tastes

@@ -121,8 +121,10 @@ its order; the rounded `p_value`; and what happens in races, crashes and retries
 ## Where the secrecy stops
 Trays 1 to 6, 7 to 12 and so on each have all six orders, and a taster sees the numbers. So someone
 who is sure of five keys in a run knows the sixth, and fewer still improve a guess. The verdict
-counts every guess as one in three all the same. To keep the clues small, spread each run over
-several tasters who don't confer. One run says nothing about another.
+counts every guess as one in three all the same. So a taster who just picks left, middle and right in
+turn gets identical coffees called different up to 6.7% of the time, at a significance of 5%. To keep
+the clues small, spread each run over several tasters who don't confer. One run says nothing about
+another.
 
 Canceling charges for the cups that were poured, so the stock then shows how many trays had each
 coffee twice. It doesn't show where an odd cup was, and nobody tastes those trays afterward.
