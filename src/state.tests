@@ -175,3 +175,31 @@ test "people work only on their own trays, and only in their duties" {
   is_allowed = held == duty and (caller == owner or step == "discard")
   expect broken == if is_allowed { "" } else { rule }
 }
+
+// Tito has had his six trays. The session's rules only see trays that are in hand when a change is
+// saved, so a route that took one and put it down at once would give him a seventh.
+test "a tray can't be taken and put down in one change" {
+  (tray, is_picked) = (each("ready", "remade", "new"), each(true, false))
+  var before = planned()
+  before.people.put("tito", Person { name: "tito", duties: [:taster] })
+  before.sessions.put("tito", session_after(6, noon))
+  changes.change_comparison(edit before, "first", noon, row => {
+    for _ in 0..(if tray == "new" { 0 } else { 3 }) { _ = row.claim_to_prepare("pia", luck) }
+    if tray == "ready" { row.mark_ready("pia", 1) }
+    if tray == "remade" { row.discard("pia", is_buyer: false, 1) }
+  })
+
+  broken = broken_rule(before, "tito", state => {
+    changes.change_comparison(edit state, "first", noon, row => {
+      if tray != "ready" { row.mark_ready("pia", row.claim_to_prepare("pia", luck)) }
+      number = row.claim_to_taste("tito")
+      if is_picked {
+        row.pick("tito", number, 101)
+      } else {
+        row.discard("tito", is_buyer: false, number)
+      }
+    })
+  })
+
+  expect broken == "a tray is saved in its taster's hands before it's put down"
+}
