@@ -77,8 +77,9 @@ an `Idempotency-Key` header.
 - A comparison takes a claim, a ready tray, a pick, a discard or a cancel exactly when it's valid.
 - There's a verdict exactly when all the planned trays have been tasted, and the comparison wasn't
   canceled.
-- The verdict counts the picks that left two cups alike. Its two counts are exact, and it finds a
-  difference exactly when their ratio is within the significance.
+- The verdict counts the picks that left two cups alike, and finds a difference exactly when the
+  binomial chance of doing that well is within the significance. The function that works out its two
+  counts is exact. That they reach the reply unchanged is only tested.
 - A coffee's grams set aside and used never exceed what came in. A comparison never pours more than
   it has set aside, and each tray that's claimed adds its cups to what will be charged.
 - A session takes a tray exactly when it isn't holding one, and has had under six or an hour's rest.
@@ -90,6 +91,7 @@ an `Idempotency-Key` header.
 - No comparison is removed. Its plan, its orders and its tasted trays never change, and a closed one
   doesn't change at all.
 - Each coffee's grams set aside and used move by just as much as its comparisons' do.
+- A tray that a taster takes is saved as being tasted, before it can be picked or discarded.
 - A tray that's being tasted is in its taster's session, and stays there until it's put down. This
   proof starts from an empty store, so data from an earlier release is taken to agree with it.
 - Each tray that a session takes adds to its count. The count falls only after an hour with no tray
@@ -115,8 +117,9 @@ A tray's three codes are checked to be different as they're drawn.
 
 The rest is only tested: that a route accepts a valid request, and saves what was asked for; that a
 read passes the right person and checks their duty; that replies have the right fields; that putting
-a tray down frees its taster; that each tray gets fair luck of its own, and its codes say nothing of
-its order; the rounded `p_value`; and what happens in races, crashes and retries.
+a tray down frees its taster; that a plan with too few trays is refused; that tray numbers never
+repeat; that each tray gets fair luck of its own, and its codes say nothing of its order; the
+rounded `p_value`; and what happens in races, crashes and retries.
 
 ## Where the secrecy stops
 Trays 1 to 6, 7 to 12 and so on each have all six orders, and a taster sees the numbers. So someone

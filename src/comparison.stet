@@ -144,6 +144,15 @@ fn Tray.remembers_tasters_of(self, earlier: Tray) -> Bool {
     and (earlier.taster is not some(taster) or @earlier_tasters.has(taster))
 }
 
+// Whether each tray that has got a taster since `earlier` is still in their hands.
+pub fn Comparison.holds_trays_taken_since(self, earlier: Comparison) -> Bool {
+  every at, tray in @trays {
+    tray.taster is none
+      or (at < earlier.trays.size and earlier.trays[at].taster == tray.taster)
+      or (tray.stage is :tasting and not @is_canceled)
+  }
+}
+
 // Whoever makes a change, with the duties that they have.
 pub data Actor { id: Text, is_buyer: Bool, is_preparer: Bool, is_taster: Bool }
 

@@ -138,6 +138,15 @@ pub State is saved_state.Stored {
       tx.keeps_rule("people work only on their own trays, and only in their duties", is_own_work)
     proved require kept_is_own_work
 
+    // A session only counts a tray that's in hand when a change is saved.
+    is_held_first = comparisons.all_changes(before.comparisons, (_, was, now) => {
+      now is not some(later) or later.holds_trays_taken_since(was else Comparison(later.plan))
+    })
+
+    kept_is_held_first =
+      tx.keeps_rule("a tray is saved in its taster's hands before it's put down", is_held_first)
+    proved require kept_is_held_first
+
     // The two guarded rules are proved from a fact that every change keeps true.
     if not tx.skips_proof {
       proved require if before.sessions_match_trays() { after.sessions_match_trays() }
