@@ -5,19 +5,28 @@ import big { Integer }
 // The largest chance of calling two identical coffees different that the buyer accepts.
 pub type Significance = Decimal(3) where 0 < it <= 0.5
 
-// Of all the ways to pick one cup on each tray, how many get at least `correct` of them right. The
-// last tray has one right cup and two wrong ones.
-pub spec fn ways_at_least(trays: Int, correct: Int) -> Int {
+pub type Ways = Int where it >= 1
+
+// Of the equally likely ways that one tray can go, how many are a hit and how many aren't.
+pub data Odds { hit: Ways, other: Ways }
+
+// A tray has one right cup and two wrong ones.
+pub const guessing = Odds { hit: 1, other: 2 }
+
+// Of all the ways that the trays can go, how many have at least this many hits. The last tray is
+// either a hit or not.
+pub spec fn ways_at_least(trays: Int, hits: Int, odds: Odds) -> Int {
   if trays <= 0 {
-    return if correct <= 0 { 1 } else { 0 }
+    return if hits <= 0 { 1 } else { 0 }
   }
 
-  ways_at_least(trays - 1, correct - 1) + 2 * ways_at_least(trays - 1, correct)
+  odds.hit * ways_at_least(trays - 1, hits - 1, odds)
+    + odds.other * ways_at_least(trays - 1, hits, odds)
 }
 
 // Whether guessing does this well no more often than `significance`.
 pub spec fn beats_guessing(trays: Int, correct: Int, significance: Significance) -> Bool {
-  1000 * ways_at_least(trays, correct) <= significance.units * big.power(3, trays)
+  1000 * ways_at_least(trays, correct, guessing) <= significance.units * big.power(3, trays)
 }
 
 pub data Verdict {
@@ -31,11 +40,11 @@ pub data Verdict {
 pub fn judge(trays: Size, correct: Size, significance: Significance) -> Verdict {
   require correct <= trays
   claim result.trays == trays and result.correct == correct
-  claim result.ways_as_good.value() == ways_at_least(trays, correct)
+  claim result.ways_as_good.value() == ways_at_least(trays, correct, guessing)
   claim result.all_ways.value() == big.power(3, trays)
   claim result.is_different == beats_guessing(trays, correct, significance)
 
-  ways_as_good = count_ways_at_least(trays, correct)
+  ways_as_good = count_ways_at_least(trays, correct, guessing)
   all_ways = Integer.from_int(3).pow(trays)
   is_different = ways_as_good.mul_int(1000).compare(all_ways.mul_int(significance.units)) <= 0
   Verdict { trays, correct, ways_as_good, all_ways, is_different }
@@ -46,77 +55,89 @@ pub fn Verdict.p_value(self) -> F64 {
   @ways_as_good.divide_to_float(@all_ways) else panic("a chance is between 0 and 1")
 }
 
-// Adds up the binomial terms, from every tray right down to `correct`.
-fn count_ways_at_least(trays: Size, correct: Size) -> Integer {
-  require correct <= trays
-  claim result.value() == ways_at_least(trays, correct)
+// Adds up the binomial terms, from a hit on every tray down to `fewest`.
+pub fn count_ways_at_least(trays: Size, fewest: Size, odds: Odds) -> Integer {
+  require fewest <= trays
+  claim result.value() == ways_at_least(trays, fewest, odds)
 
-  var term = Integer.from_int(1), total = Integer.from_int(1), right = trays
-  proof one_perfect_score(trays)
-  while right > correct {
-    invariant correct <= right <= trays
-    invariant term.value() == ways_exactly(trays, right)
-    invariant total.value() == ways_at_least(trays, right)
+  var term = Integer.from_int(odds.hit).pow(trays), total = term, hits = trays
+  proof all_hits(trays, odds)
+  while hits > fewest {
+    invariant fewest <= hits <= trays
+    invariant term.value() == ways_exactly(trays, hits, odds)
+    invariant total.value() == ways_at_least(trays, hits, odds)
 
-    proof next_term(trays, right)
-    proof tail_grows_by_term(trays, right - 1)
-    division = term.mul_int(2 * right).div_rem_floor(Integer.from_int(trays - right + 1))
-      else panic("the divisor is at least 1")
-    term = division.quotient
+    proof tail_grows_by_term(trays, hits - 1, odds)
+    term = term_below(term, trays, hits, odds)
     total = total.add(term)
-    right -= 1
+    hits -= 1
   }
 
   total
 }
 
+// Turns the ways to get exactly this many hits into the ways to get one fewer.
+fn term_below(term: Integer, trays: Size, hits: Size, odds: Odds) -> Integer {
+  require hits <= trays
+  proved require term.value() == ways_exactly(trays, hits, odds)
+  claim result.value() == ways_exactly(trays, hits - 1, odds)
+
+  proof next_term(trays, hits, odds)
+  divisor = Integer.from_int(odds.hit * (trays - hits + 1))
+  division =
+    term.mul_int(odds.other * hits).div_rem_floor(divisor) else panic("the divisor is at least 1")
+  division.quotient
+}
+
 // ## Why the terms add up to the count
 
-spec fn ways_exactly(trays: Int, correct: Int) -> Int {
+spec fn ways_exactly(trays: Int, hits: Int, odds: Odds) -> Int {
   if trays <= 0 {
-    return if correct == 0 { 1 } else { 0 }
+    return if hits == 0 { 1 } else { 0 }
   }
 
-  ways_exactly(trays - 1, correct - 1) + 2 * ways_exactly(trays - 1, correct)
+  odds.hit * ways_exactly(trays - 1, hits - 1, odds)
+    + odds.other * ways_exactly(trays - 1, hits, odds)
 }
 
-proof fn no_score_above_perfect(trays: Int, correct: Int) {
-  require 0 <= trays < correct
-  claim ways_exactly(trays, correct) == 0 and ways_at_least(trays, correct) == 0
+proof fn no_more_hits_than_trays(trays: Int, hits: Int, odds: Odds) {
+  require 0 <= trays < hits
+  claim ways_exactly(trays, hits, odds) == 0 and ways_at_least(trays, hits, odds) == 0
 
   if trays > 0 {
-    no_score_above_perfect(trays - 1, correct - 1)
-    no_score_above_perfect(trays - 1, correct)
+    no_more_hits_than_trays(trays - 1, hits - 1, odds)
+    no_more_hits_than_trays(trays - 1, hits, odds)
   }
 }
 
-proof fn one_perfect_score(trays: Int) {
+proof fn all_hits(trays: Int, odds: Odds) {
   require trays >= 0
-  claim ways_exactly(trays, trays) == 1 and ways_at_least(trays, trays) == 1
+  claim ways_exactly(trays, trays, odds) == big.power(odds.hit, trays)
+  claim ways_at_least(trays, trays, odds) == big.power(odds.hit, trays)
 
   if trays > 0 {
-    one_perfect_score(trays - 1)
-    no_score_above_perfect(trays - 1, trays)
+    all_hits(trays - 1, odds)
+    no_more_hits_than_trays(trays - 1, trays, odds)
   }
 }
 
-proof fn tail_grows_by_term(trays: Int, correct: Int) {
-  claim ways_at_least(trays, correct)
-    == ways_at_least(trays, correct + 1) + ways_exactly(trays, correct)
+proof fn tail_grows_by_term(trays: Int, hits: Int, odds: Odds) {
+  claim ways_at_least(trays, hits, odds)
+    == ways_at_least(trays, hits + 1, odds) + ways_exactly(trays, hits, odds)
 
   if trays > 0 {
-    tail_grows_by_term(trays - 1, correct - 1)
-    tail_grows_by_term(trays - 1, correct)
+    tail_grows_by_term(trays - 1, hits - 1, odds)
+    tail_grows_by_term(trays - 1, hits, odds)
   }
 }
 
-proof fn next_term(trays: Int, correct: Int) {
+proof fn next_term(trays: Int, hits: Int, odds: Odds) {
   require trays >= 0
-  claim ways_exactly(trays, correct - 1) * (trays - correct + 1)
-    == ways_exactly(trays, correct) * 2 * correct
+  claim ways_exactly(trays, hits - 1, odds) * odds.hit * (trays - hits + 1)
+    == ways_exactly(trays, hits, odds) * odds.other * hits
 
   if trays > 0 {
-    next_term(trays - 1, correct - 1)
-    next_term(trays - 1, correct)
+    next_term(trays - 1, hits - 1, odds)
+    next_term(trays - 1, hits, odds)
   }
 }

@@ -29,6 +29,20 @@ test "the counts match trying every way to guess" {
   }
 }
 
+test "the counts match trying every way at other odds" {
+  trays: Size = each(0..=4)
+  odds = each(Odds { hit: 3, other: 2 }, Odds { hit: 2, other: 2 }, Odds { hit: 4, other: 1 })
+  var scores: List<Int> = [0]
+  for _ in 0..trays {
+    scores =
+      scores.flat_map(score => List.filled(odds.hit, score + 1) + List.filled(odds.other, score))
+  }
+
+  for hits in 0..=trays {
+    expect count_ways_at_least(trays, hits, odds).to_int() == scores.count(score => score >= hits)
+  }
+}
+
 test "doing no better than one in three never shows a difference" {
   trays: Size = each(1, 2, 3, 4, 5, 6, 100, 499, 500)
   expect not judge(trays, trays / 3, 0.5).is_different
