@@ -1,9 +1,12 @@
-// The exact test of whether tasters did better than guessing. It counts in integers of any size,
-// so rounding never decides a verdict.
+// Exact binomial counts, and the test of whether tasters did better than guessing. It counts in
+// integers of any size, so rounding never decides a verdict.
 import big { Integer }
 
 // The largest chance of calling two identical coffees different that the buyer accepts.
 pub type Significance = Decimal(3) where 0 < it <= 0.5
+
+// The accepted chance of any kind of wrong verdict has the same range.
+pub type Risk = Significance
 
 pub type Ways = Int where it >= 1
 
@@ -22,6 +25,11 @@ pub spec fn ways_at_least(trays: Int, hits: Int, odds: Odds) -> Int {
 
   odds.hit * ways_at_least(trays - 1, hits - 1, odds)
     + odds.other * ways_at_least(trays - 1, hits, odds)
+}
+
+// Whether the chance of at least this many hits is no more than `risk`.
+pub spec fn is_rare(trays: Int, hits: Int, odds: Odds, risk: Risk) -> Bool {
+  1000 * ways_at_least(trays, hits, odds) <= risk.units * big.power(odds.hit + odds.other, trays)
 }
 
 // Whether guessing does this well no more often than `significance`.
@@ -53,6 +61,47 @@ pub fn judge(trays: Size, correct: Size, significance: Significance) -> Verdict 
 // The chance that guessing does this well, rounded for people to read.
 pub fn Verdict.p_value(self) -> F64 {
   @ways_as_good.divide_to_float(@all_ways) else panic("a chance is between 0 and 1")
+}
+
+// The lowest score that finds a difference, if any does.
+pub fn different_from(trays: Size, significance: Significance) -> Size? {
+  claim if result is some(lowest) { lowest <= trays }
+  claim every correct in 0..=trays {
+    beats_guessing(trays, correct, significance) == (result is some(lowest) and correct >= lowest)
+  }
+
+  rare_from(trays, guessing, significance)
+}
+
+// The fewest hits that are rare, if any number of them is.
+pub fn rare_from(trays: Size, odds: Odds, risk: Risk) -> Size? {
+  claim if result is some(fewest) { fewest <= trays }
+  claim every count in 0..=trays {
+    is_rare(trays, count, odds, risk) == (result is some(fewest) and count >= fewest)
+  }
+
+  allowed = Integer.from_int(odds.hit + odds.other).pow(trays).mul_int(risk.units)
+  var term = Integer.from_int(odds.hit).pow(trays), total = term, hits = trays
+  proof all_hits(trays, odds)
+  loop {
+    invariant 0 <= hits <= trays
+    invariant term.value() == ways_exactly(trays, hits, odds)
+    invariant total.value() == ways_at_least(trays, hits, odds)
+    invariant every more in hits + 1..=trays { is_rare(trays, more, odds, risk) }
+
+    if total.mul_int(1000).compare(allowed) > 0 { break }
+    if hits == 0 { return 0 }
+    proof tail_grows_by_term(trays, hits - 1, odds)
+    term = term_below(term, trays, hits, odds)
+    total = total.add(term)
+    hits -= 1
+  }
+
+  prove every fewer in 0..=hits { not is_rare(trays, fewer, odds, risk) } by {
+    fewer_hits_are_likelier(trays, fewer, hits, odds)
+  }
+
+  if hits == trays { none } else { hits + 1 }
 }
 
 // Adds up the binomial terms, from a hit on every tray down to `fewest`.
@@ -92,6 +141,8 @@ fn term_below(term: Integer, trays: Size, hits: Size, odds: Odds) -> Integer {
 // ## Why the terms add up to the count
 
 spec fn ways_exactly(trays: Int, hits: Int, odds: Odds) -> Int {
+  claim result >= 0
+
   if trays <= 0 {
     return if hits == 0 { 1 } else { 0 }
   }
@@ -128,6 +179,17 @@ proof fn tail_grows_by_term(trays: Int, hits: Int, odds: Odds) {
   if trays > 0 {
     tail_grows_by_term(trays - 1, hits - 1, odds)
     tail_grows_by_term(trays - 1, hits, odds)
+  }
+}
+
+proof fn fewer_hits_are_likelier(trays: Int, fewer: Int, hits: Int, odds: Odds) {
+  require fewer <= hits
+  decreases hits - fewer
+  claim ways_at_least(trays, fewer, odds) >= ways_at_least(trays, hits, odds)
+
+  if fewer < hits {
+    tail_grows_by_term(trays, hits - 1, odds)
+    fewer_hits_are_likelier(trays, fewer, hits - 1, odds)
   }
 }
 

@@ -18,6 +18,12 @@ test "two trays can't show a difference, and three can" {
   expect needed(3, 0.05) == 3
 }
 
+test "`different_from` is the first score that's judged different" {
+  trays: Size = each(1, 2, 3, 6, 53, 500)
+  significance: Significance = each(0.001, 0.05, 0.5)
+  expect different_from(trays, significance) == needed(trays, significance)
+}
+
 test "the counts match trying every way to guess" {
   trays: Size = each(0..=6)
   var scores: List<Int> = [0]
