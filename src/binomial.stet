@@ -5,6 +5,8 @@ import big { Integer }
 // The largest chance of calling two identical coffees different that the buyer accepts.
 pub type Significance = Decimal(3) where 0 < it <= 0.5
 
+pub const default_significance: Significance = 0.05
+
 // The accepted chance of any kind of wrong verdict has the same range.
 pub type Risk = Significance
 
@@ -37,7 +39,7 @@ pub spec fn beats_guessing(trays: Int, correct: Int, significance: Significance)
   1000 * ways_at_least(trays, correct, guessing) <= significance.units * big.power(3, trays)
 }
 
-pub data Verdict {
+pub data Difference {
   trays: Size,
   correct: Size,
   ways_as_good: Integer,  // the ways of guessing that get at least as many right
@@ -45,7 +47,7 @@ pub data Verdict {
   is_different: Bool,
 }
 
-pub fn judge(trays: Size, correct: Size, significance: Significance) -> Verdict {
+pub fn judge(trays: Size, correct: Size, significance: Significance) -> Difference {
   require correct <= trays
   claim result.trays == trays and result.correct == correct
   claim result.ways_as_good.value() == ways_at_least(trays, correct, guessing)
@@ -55,11 +57,11 @@ pub fn judge(trays: Size, correct: Size, significance: Significance) -> Verdict 
   ways_as_good = count_ways_at_least(trays, correct, guessing)
   all_ways = Integer.from_int(3).pow(trays)
   is_different = ways_as_good.mul_int(1000).compare(all_ways.mul_int(significance.units)) <= 0
-  Verdict { trays, correct, ways_as_good, all_ways, is_different }
+  Difference { trays, correct, ways_as_good, all_ways, is_different }
 }
 
 // The chance that guessing does this well, rounded for people to read.
-pub fn Verdict.p_value(self) -> F64 {
+pub fn Difference.p_value(self) -> F64 {
   @ways_as_good.divide_to_float(@all_ways) else panic("a chance is between 0 and 1")
 }
 

@@ -3,10 +3,12 @@
 part secrecy
 
 import server/store
-import ./binomial { Significance, Verdict }
+import ./binomial { Significance }
 import ./coffee { Booking, Grams, Kind }
 import ./draw { Code, Codes, Draw }
 import ./order { Cup, Order }
+import ./similarity { Tolerance }
+import ./verdict { Verdict }
 
 pub type TrayCount = Int where 1 <= it <= 500
 pub type Dose = Grams where 0 < it <= 1000
@@ -18,6 +20,7 @@ pub data Plan {
   trays: TrayCount,
   grams_per_cup: Dose,
   significance: Significance,
+  tolerance: Tolerance? = none,
 }
 
 pub fn Plan.coffee_id(self, kind: Kind) -> Str {
@@ -30,6 +33,11 @@ pub fn Plan.coffee_id(self, kind: Kind) -> Str {
 // With too few trays even a perfect score could be luck, so every delivery would pass.
 pub fn Plan.can_find_difference(self) -> Bool {
   binomial.judge(@trays, @trays, @significance).is_different
+}
+
+// And even none right could be bad luck, so no delivery would match.
+pub fn Plan.can_meet_tolerance(self) -> Bool {
+  @tolerance is not some(tolerance) or similarity.judge(@trays, 0, tolerance).is_within
 }
 
 pub type Stage = preparing | ready | tasting | tasted | discarded
@@ -340,20 +348,44 @@ pub fn Comparison.held_trays(self) -> List<(Text, Size)> {
 // ## The verdict
 
 pub fn Comparison.verdict(self) -> Verdict? {
-  claim (result is not none)
-    == (not @is_canceled
-      and @trays.size == @plan.trays
-      and every tray in @trays { tray.stage is :tasted })
-  claim if result is some(verdict) {
-    verdict.trays == @plan.trays
-      and verdict.correct == @trays.count(tray => found_odd_cup(tray))
-      and verdict.is_different
-        == binomial.beats_guessing(@plan.trays, verdict.correct, @plan.significance)
+  spec score = @trays.count(tray => found_odd_cup(tray))
+  claim (result is not none) == @is_all_tasted()
+  claim if result is some(found) {
+    found.difference.trays == @plan.trays
+      and found.difference.correct == score
+      and found.difference.is_different
+        == binomial.beats_guessing(@plan.trays, score, @plan.significance)
   }
+
+  claim if result is some(found) {
+    if @plan.tolerance is some(tolerance) {
+      found.similarity?.is_within == some(similarity.is_within(@plan.trays, score, tolerance))
+    } else {
+      found.similarity is none
+    }
+  }
+
+  claim (result is some(found) and found.finding() is :match) == @is_match()
 
   if @status() is not :finished { return none }
   correct = @trays.count(tray => tray.pick == tray.order.odd_cup)
-  binomial.judge(@plan.trays, correct, @plan.significance)
+  Verdict {
+    difference: binomial.judge(@plan.trays, correct, @plan.significance),
+    similarity: @plan.tolerance.map(tolerance => similarity.judge(@plan.trays, correct, tolerance)),
+  }
+}
+
+spec fn Comparison.is_all_tasted(self) -> Bool {
+  not @is_canceled and @trays.size == @plan.trays and every tray in @trays { tray.stage is :tasted }
+}
+
+// When a delivery is to be called a match.
+pub spec fn Comparison.is_match(self) -> Bool {
+  score = @trays.count(tray => found_odd_cup(tray))
+  @is_all_tasted()
+    and not binomial.beats_guessing(@plan.trays, score, @plan.significance)
+    and @plan.tolerance is some(tolerance)
+    and similarity.is_within(@plan.trays, score, tolerance)
 }
 
 // Whether the two cups that the taster left are alike.

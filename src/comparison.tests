@@ -194,7 +194,7 @@ test "whatever has happened, it can be finished, and is charged for what was pou
     }
   }
 
-  expect made.verdict()?.trays == 7
+  expect made.verdict()?.difference.trays == 7
   cups = poured.values().map(each => each.name).join("")
   expect made.booking(:sample).used.units == 1000 * cups.count("s")
   expect made.booking(:delivery).used.units == 1000 * cups.count("d")

@@ -4,12 +4,14 @@ import json { Json }
 import server/http { Created, Reply, Request, Response, SignedIn }
 import server/verbs { Verbs }
 import ./access
-import ./binomial { Significance, Verdict }
+import ./binomial { Risk, Significance }
 import ./changes
 import ./coffee { Grams }
 import ./comparison { Comparison, Dose, Plan, Status, TrayCount }
 import ./paging { PageSize }
+import ./similarity { Share, Tolerance }
 import ./state { database, Duty, State }
+import ./verdict { Finding, Verdict }
 
 pub fn add_routes(edit router: http.Router<Text>) {
   router.read("GET /comparisons", list)
@@ -27,8 +29,6 @@ pub data Progress is Json {
   discarded: Int,
 }
 
-pub type Finding = different | no_difference_found
-
 // The counts are decimal text, since most JSON readers would round such long numbers.
 pub data VerdictReply is Json {
   finding: Finding,
@@ -36,15 +36,23 @@ pub data VerdictReply is Json {
   ways_as_good: Text,
   all_ways: Text,
   p_value: F64,
+  similarity: SimilarityReply?,
 }
 
-fn verdict_reply(verdict: Verdict) -> VerdictReply {
+pub data SimilarityReply is Json { ways_as_poor: Text, all_ways: Text, p_value: F64 }
+
+fn verdict_reply(found: Verdict) -> VerdictReply {
   VerdictReply {
-    finding: if verdict.is_different { :different } else { :no_difference_found },
-    correct: verdict.correct,
-    ways_as_good: verdict.ways_as_good.decimal(),
-    all_ways: verdict.all_ways.decimal(),
-    p_value: verdict.p_value(),
+    finding: found.finding(),
+    correct: found.difference.correct,
+    ways_as_good: found.difference.ways_as_good.decimal(),
+    all_ways: found.difference.all_ways.decimal(),
+    p_value: found.difference.p_value(),
+    similarity: found.similarity.map(counts => SimilarityReply {
+      ways_as_poor: counts.ways_as_poor.decimal(),
+      all_ways: counts.all_ways.decimal(),
+      p_value: counts.p_value(),
+    }),
   }
 }
 
@@ -56,12 +64,18 @@ pub data ComparisonReply is Json {
   trays: Int,
   grams_per_cup: Grams,
   significance: Significance,
+  tolerance: Share?,
+  miss_risk: Risk?,
+  different_from: Size?,
+  within_up_to: Size?,
   progress: Progress,
   verdict: VerdictReply?,
 }
 
 fn reply_for(id: Str, shown: Comparison) -> ComparisonReply {
-  Plan { sample_id, delivery_id, trays, grams_per_cup, significance } = shown.plan
+  claim (result.verdict?.finding == some(:match)) == shown.is_match()
+
+  Plan { sample_id, delivery_id, trays, grams_per_cup, significance, tolerance } = shown.plan
   ComparisonReply {
     id,
     status: shown.status(),
@@ -70,6 +84,18 @@ fn reply_for(id: Str, shown: Comparison) -> ComparisonReply {
     trays,
     grams_per_cup,
     significance,
+    tolerance: tolerance?.share,
+    miss_risk: tolerance?.miss_risk,
+    different_from: if tolerance is none {
+      none
+    } else {
+      binomial.different_from(trays, significance)
+    },
+    within_up_to: if tolerance is some(planned) {
+      similarity.within_up_to(trays, planned)
+    } else {
+      none
+    },
     progress: Progress {
       to_prepare: shown.left_to_prepare(),
       preparing: shown.count(:preparing),
@@ -114,17 +140,26 @@ data NewComparison is Json {
   delivery_id: Text,
   trays: TrayCount,
   grams_per_cup: Dose,
-  significance: Significance = 0.05,
-}
+  significance: Significance = binomial.default_significance,
+  tolerance: Share?,
+  miss_risk: Risk?,
+} where miss_risk is none or tolerance is not none, "a miss_risk needs a tolerance"
 
 fn create(caller: SignedIn<Text>, request: Request, new: NewComparison) -> Response {
-  NewComparison { sample_id, delivery_id, trays, grams_per_cup, significance } = new
-  plan = Plan { sample_id, delivery_id, trays, grams_per_cup, significance }
+  NewComparison { sample_id, delivery_id, trays, grams_per_cup, significance, .. } = new
+  miss_risk = new.miss_risk else similarity.default_miss_risk
+  tolerance = new.tolerance.map(share => Tolerance { share, miss_risk })
+  plan = Plan { sample_id, delivery_id, trays, grams_per_cup, significance, tolerance }
   database.write(request, caller, (state, tx) => {
     access.require_duty(state, tx.user_id, [:buyer])
     error.check(
       plan.can_find_difference(),
       "With so few trays, even a perfect score could be luck.",
+      "too_few_trays",
+    )
+    error.check(
+      plan.can_meet_tolerance(),
+      "With so few trays, no score would be within the tolerance.",
       "too_few_trays",
     )
     id = tx.new_id()

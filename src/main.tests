@@ -458,6 +458,124 @@ test "nobody can tell whether a pick was right before the end" with scenarios {
   })
 }
 
+// ## Matching
+
+// Asks for a comparison with ten grams in each cup, and these other members of its JSON.
+fn Lab.try_plan(self, fields: Str) -> Reply {
+  ids = "\"sample_id\":\"{@lots.sample}\",\"delivery_id\":\"{@lots.delivery}\""
+  @ana.post("/comparisons", "\{{ids},\"grams_per_cup\":10,{fields}}")
+}
+
+// Plans such a comparison, and moves the lab on to it.
+fn Lab.replan(edit self, fields: Str) -> Reply {
+  planned = @try_plan(fields)
+  @path = "/comparisons/{planned.text_at("id")}"
+  planned
+}
+
+// Runs every tray, with this many right picks, and returns the finished comparison.
+fn Lab.finish(self, correct: Int) -> Reply {
+  for tray in 0..@ana.get(@path).int_at("trays") {
+    expect not @ana.get(@path).contains("verdict")
+    expect @run_tray(is_right: tray < correct).status() == 200
+  }
+
+  @ana.get(@path)
+}
+
+fn cutoffs(reply: Reply) -> (Int, Int) {
+  (reply.int_at("different_from"), reply.int_at("within_up_to"))
+}
+
+test "a tie is a match, and the scores between the two tests are inconclusive" with scenarios {
+  (correct, finding) =
+    each((0, "match"), (1, "inconclusive"), (2, "inconclusive"), (3, "different"))
+  with_server(() => {
+    var lab = open_lab(3)
+    expect cutoffs(lab.replan(`"trays":3,"tolerance":0.25,"miss_risk":0.125`)) == (3, 0)
+    finished = lab.finish(correct)
+    expect finished.text_at("verdict.finding") == finding and cutoffs(finished) == (3, 0)
+    if correct == 0 {
+      expect finished.json_at("verdict.similarity")
+        == `{"ways_as_poor":"3375000","all_ways":"27000000","p_value":0.125}`
+    }
+  })
+}
+
+test "a difference that's within tolerance is slight" with scenarios {
+  (risk, within_up_to, correct, finding) = each(
+    (`"miss_risk":0.271`, 2, 2, "slightly_different"),
+    (`"miss_risk":0.27`, 1, 2, "different"),
+    (`"miss_risk":0.27`, 1, 1, "match"),
+  )
+  with_server(() => {
+    var lab = open_lab(3)
+    planned = lab.replan(`"trays":3,"significance":0.3,"tolerance":0.85,` + risk)
+    expect cutoffs(planned) == (2, within_up_to)
+    finished = lab.finish(correct)
+    expect finished.text_at("verdict.finding") == finding
+    if correct == 2 {
+      expect finished.text_at("verdict.ways_as_good") == "7"
+      expect finished.text_at("verdict.similarity.ways_as_poor") == "7317000"
+    }
+  })
+}
+
+test "the miss risk is 0.1 unless the plan gives one" with scenarios {
+  (risk, shown, within_up_to, finding) =
+    each(("", "0.100", 1, "inconclusive"), (`,"miss_risk":0.101`, "0.101", 2, "match"))
+  with_server(() => {
+    var lab = open_lab(3)
+    planned = lab.replan(`"trays":6,"tolerance":0.5` + risk)
+    expect planned.json_at("tolerance") == "0.50" and planned.json_at("miss_risk") == shown
+    expect cutoffs(planned) == (5, within_up_to)
+    kill()
+    start([])
+    finished = lab.finish(2)
+    expect finished.text_at("verdict.finding") == finding
+    expect finished.text_at("verdict.similarity.ways_as_poor") == "73000000000000"
+    expect finished.text_at("verdict.similarity.all_ways") == "729000000000000"
+  })
+}
+
+test "without a tolerance, nothing is said of similarity" with scenarios {
+  with_server(() => {
+    finished = open_lab(6).finish(2)
+    expect finished.text_at("verdict.finding") == "no_difference_found"
+    for field in ["similarity", "tolerance", "miss_risk", "different_from", "within_up_to"] {
+      expect not finished.contains(field)
+    }
+  })
+}
+
+test "a tolerance that's out of range or out of reach is refused, and takes no coffee"
+    with scenarios {
+  with_server(() => {
+    lab = open_lab(3)
+    expect refusal(lab.try_plan(`"trays":3,"tolerance":0.25,"miss_risk":0.124`))
+      == "400 too_few_trays"
+    expect refusal(lab.try_plan(`"trays":2,"tolerance":0.99`)) == "400 too_few_trays"
+    for fields in [
+      `"tolerance":0`,
+      `"tolerance":1`,
+      `"tolerance":0.305`,
+      `"tolerance":0.3,"miss_risk":0`,
+      `"tolerance":0.3,"miss_risk":0.501`,
+      `"tolerance":0.3,"miss_risk":0.1005`,
+      `"miss_risk":0.1`,
+    ] {
+      expect lab.try_plan(`"trays":12,` + fields).status() == 400
+    }
+
+    for id in [lab.lots.sample, lab.lots.delivery] {
+      expect stock_of(lab.ana, id) == "940.00 60.00 0.00"
+    }
+
+    expect lab.try_plan(`"trays":12,"tolerance":0.01,"miss_risk":0.5`).status() == 201
+    expect lab.try_plan(`"trays":12,"tolerance":0.99,"miss_risk":0.001`).status() == 201
+  })
+}
+
 // ## Discarding
 
 test "a discarded tray is remade in the same order, with more coffee" with scenarios {
@@ -708,9 +826,11 @@ fn set_up_team(name: Str) -> Customer {
   buyer = hire("{name}-buyer", ["buyer"])
   (preparer, taster) = (hire("{name}-preparer", ["preparer"]), hire("{name}-taster", ["taster"]))
   newcomer = hire("{name}-newcomer", [])
-  lots = add_lots(buyer, 200)
+  lots = add_lots(buyer, 260)
   _ = buyer.post("/coffees/{lots.sample}/adjustments", `{"grams":-10}`)
   _ = buyer.post("{plan_strictly(buyer, lots)}/cancel", "")
+  var lab = Lab { ana: buyer, pia: preparer, tito: taster, lots, path: "" }
+  _ = lab.replan(`"trays":3,"tolerance":0.5,"miss_risk":0.2`)
   path = plan(buyer, lots, 6)
   for _ in 0..4 { _ = set_out(preparer, path) }
   guess(taster, path)

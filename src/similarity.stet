@@ -10,6 +10,8 @@ pub data Tolerance {
   miss_risk: Risk,  // of passing such a lot
 }
 
+pub const default_miss_risk: Risk = 0.1
+
 // In how many of 300 equally likely ways a pick is right, at this share.
 spec fn right_ways(share: Share) -> Int { 100 + 2 * share.units }
 
