@@ -21,6 +21,7 @@ pub data Plan {
   grams_per_cup: Dose,
   significance: Significance,
   tolerance: Tolerance? = none,
+  trays_per_taster: TrayCount? = none,
 }
 
 pub fn Plan.coffee_id(self, kind: Kind) -> Str {
@@ -58,6 +59,10 @@ fn Tray.all_tasters(self) -> List<Text> {
   if @taster is some(taster) { @earlier_tasters + [taster] } else { @earlier_tasters }
 }
 
+fn Tray.was_given_to(self, person: Str) -> Bool {
+  @taster == some(person) or @earlier_tasters.has(person)
+}
+
 // A tray is added when a preparer claims it, so a key doesn't exist until it's needed. The
 // remake of a discarded tray takes its place and its order, which keeps the balance.
 pub type Comparison {
@@ -84,12 +89,28 @@ pub type Comparison {
   claim every tray in @trays {
     if tray.taster is some(taster) { not tray.earlier_tasters.has(taster) }
   }
+  // Nobody is given more than their share.
+  // allow(slow-guard): there are at most 500 trays.
+  claim if @plan.trays_per_taster is some(most) {
+    every person in @tasters { given_to(@trays, person) <= most }
+  }
+  // That leaves nobody out, and a claim can't write over another taster's name.
+  claim if @plan.trays_per_taster is not none {
+    every tray in @trays {
+      tray.earlier_tasters.all(person => @tasters.has(person))
+        and if tray.stage is :preparing | :ready { tray.taster is none }
+    }
+  }
   claim every method { @follows(old self) }
   claim every method { @plan == old @plan }
 
 pub Comparison is store.Row, Equal
 
 fn uses(trays: [Tray], wanted: Order) -> Size { trays.count(tray => tray.order == wanted) }
+
+// A remake remembers who held the trays before it, and never goes to one of them. So this counts
+// each tray that a person has claimed to taste, even if it was discarded.
+fn given_to(trays: [Tray], person: Str) -> Size { trays.count(tray => tray.was_given_to(person)) }
 
 pub fn Comparison.new(take plan: Plan) -> Comparison { Comparison { plan } }
 
@@ -109,6 +130,7 @@ pub type Refusal =
   | closed
   | prepared_here
   | tasted_here
+  | had_your_share
   | held_before
   | nothing_to_prepare
   | nothing_to_taste
@@ -280,9 +302,12 @@ fn Comparison.place_to_change(self, number: Int) -> Size {
 // returns its number.
 pub fn Comparison.claim_to_taste(edit self, taster: Str) -> Size {
   claim succeeds
-    == (old @status() is :open and not (old @preparers).has(taster) and any tray in old @trays {
-      tray.stage is :ready and not tray.earlier_tasters.has(taster)
-    })
+    == (old @status() is :open
+      and not (old @preparers).has(taster)
+      and not (old self).has_had_share(taster)
+      and any tray in old @trays {
+        tray.stage is :ready and not tray.earlier_tasters.has(taster)
+      })
 
   claim if succeeds {
     any tray in @trays {
@@ -290,8 +315,13 @@ pub fn Comparison.claim_to_taste(edit self, taster: Str) -> Size {
     }
   }
 
+  claim if succeeds and @plan.trays_per_taster is not none {
+    given_to(@trays, taster) == given_to(old @trays, taster) + 1
+  }
+
   if @status() is not :open { fail Refusal.closed }
   if @preparers.has(taster) { fail Refusal.prepared_here }
+  if @has_had_share(taster) { fail Refusal.had_your_share }
   if not @trays.any(tray => tray.stage == :ready) { fail Refusal.nothing_to_taste }
   at = @trays.find_where(tray => tray.stage == :ready and not tray.earlier_tasters.has(taster))
     else fail Refusal.held_before
@@ -299,6 +329,35 @@ pub fn Comparison.claim_to_taste(edit self, taster: Str) -> Size {
   @trays[at].stage = :tasting
   @trays[at].taster = taster
   @trays[at].number
+}
+
+fn Comparison.has_had_share(self, taster: Str) -> Bool {
+  @plan.trays_per_taster is some(most) and given_to(@trays, taster) >= most
+}
+
+// Every step and every saved change follows the one before, so nothing gives a share back.
+pub proof fn shares_are_kept(earlier: Comparison, later: Comparison, person: Str) {
+  require later.follows(earlier)
+  claim if earlier.plan.trays_per_taster is some(most) {
+    given_to(earlier.trays, person) <= given_to(later.trays, person) <= most
+  }
+
+  if earlier.plan.trays_per_taster is not none {
+    given_to_grows(earlier.trays, later.trays, person)
+  }
+}
+
+proof fn given_to_grows(earlier: [Tray], later: [Tray], person: Str) {
+  require earlier.size <= later.size <= 500
+  require every at, tray in earlier {
+    if tray.was_given_to(person) { later[at].was_given_to(person) }
+  }
+
+  claim given_to(earlier, person) <= given_to(later, person)
+
+  if later.size > 0 {
+    given_to_grows(earlier.first_items(later.size - 1), later[..later.size - 1], person)
+  }
 }
 
 // Records which cup the taster thinks is the odd one.
@@ -372,6 +431,7 @@ pub fn Comparison.verdict(self) -> Verdict? {
   Verdict {
     difference: binomial.judge(@plan.trays, correct, @plan.significance),
     similarity: @plan.tolerance.map(tolerance => similarity.judge(@plan.trays, correct, tolerance)),
+    tasters: Set.of(@trays.filter_map(tray => tray.taster)).size,
   }
 }
 

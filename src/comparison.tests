@@ -166,6 +166,20 @@ test "no taster is given the same key twice" (steps: [(Step, u8, u8); 200]) {
   }
 }
 
+// This keeps its own tally of claims, and doesn't look at what the trays remember.
+test "a taster is refused exactly when they've claimed their share" (steps: [(Step, u8, u8); 200]) {
+  most: TrayCount = each(1, 2, 3)
+  var made = Comparison(Plan { ..planned(6).plan, trays_per_taster: most }), claims = List<Text>()
+  for (step, who, luck) in steps {
+    if made.status() is :finished { return }
+    person = if step is :prepare | :ready { people[0] } else { people[1 + who % 3] }
+    refused = made.try_step(step, person, luck % 60)
+    if step is not :taste { continue }
+    expect (refused == :had_your_share) == (claims.count(taster => taster == person) == most)
+    if refused is none { claims.push(person) }
+  }
+}
+
 test "whatever has happened, it can be finished, and is charged for what was poured" (
   steps: [(Step, u8, u8); 40],
 ) {

@@ -33,6 +33,7 @@ pub data Progress is Json {
 pub data VerdictReply is Json {
   finding: Finding,
   correct: Int,
+  tasters: Int,
   ways_as_good: Text,
   all_ways: Text,
   p_value: F64,
@@ -45,6 +46,7 @@ fn verdict_reply(found: Verdict) -> VerdictReply {
   VerdictReply {
     finding: found.finding(),
     correct: found.difference.correct,
+    tasters: found.tasters,
     ways_as_good: found.difference.ways_as_good.decimal(),
     all_ways: found.difference.all_ways.decimal(),
     p_value: found.difference.p_value(),
@@ -66,6 +68,7 @@ pub data ComparisonReply is Json {
   significance: Significance,
   tolerance: Share?,
   miss_risk: Risk?,
+  trays_per_taster: TrayCount?,
   different_from: Size?,
   within_up_to: Size?,
   progress: Progress,
@@ -75,7 +78,8 @@ pub data ComparisonReply is Json {
 fn reply_for(id: Str, shown: Comparison) -> ComparisonReply {
   claim (result.verdict?.finding == some(:match)) == shown.is_match()
 
-  Plan { sample_id, delivery_id, trays, grams_per_cup, significance, tolerance } = shown.plan
+  Plan { sample_id, delivery_id, trays, grams_per_cup, significance, tolerance, trays_per_taster } =
+    shown.plan
   ComparisonReply {
     id,
     status: shown.status(),
@@ -86,6 +90,7 @@ fn reply_for(id: Str, shown: Comparison) -> ComparisonReply {
     significance,
     tolerance: tolerance?.share,
     miss_risk: tolerance?.miss_risk,
+    trays_per_taster,
     different_from: if tolerance is none {
       none
     } else {
@@ -143,13 +148,32 @@ data NewComparison is Json {
   significance: Significance = binomial.default_significance,
   tolerance: Share?,
   miss_risk: Risk?,
+  trays_per_taster: TrayCount?,
 } where miss_risk is none or tolerance is not none, "a miss_risk needs a tolerance"
 
 fn create(caller: SignedIn<Text>, request: Request, new: NewComparison) -> Response {
-  NewComparison { sample_id, delivery_id, trays, grams_per_cup, significance, .. } = new
+  NewComparison {
+    sample_id,
+    delivery_id,
+    trays,
+    grams_per_cup,
+    significance,
+    trays_per_taster,
+    ..,
+  } = new
+
   miss_risk = new.miss_risk else similarity.default_miss_risk
   tolerance = new.tolerance.map(share => Tolerance { share, miss_risk })
-  plan = Plan { sample_id, delivery_id, trays, grams_per_cup, significance, tolerance }
+  plan = Plan {
+    sample_id,
+    delivery_id,
+    trays,
+    grams_per_cup,
+    significance,
+    tolerance,
+    trays_per_taster,
+  }
+
   database.write(request, caller, (state, tx) => {
     access.require_duty(state, tx.user_id, [:buyer])
     error.check(

@@ -655,6 +655,96 @@ test "a remake never goes to someone who held a tray that it replaces" with scen
   })
 }
 
+// ## The panel
+
+test "a taster's share counts discarded trays, and outlasts a remake, a crash and a rest"
+    with scenarios {
+  with_server(() => {
+    var lab = open_lab(3)
+    other = lab.path
+    expect lab.replan(`"trays":3,"trays_per_taster":2`).int_at("trays_per_taster") == 2
+    Lab { ana, pia, tito, path, .. } = lab
+    for _ in 0..3 { _ = set_out(pia, path) }
+    guess(tito, path)
+    expect tito.post("{path}/taste", "").int_at("number") == 2
+    expect ana.post("{path}/trays/2/discard", "").status() == 200
+    expect refusal(tito.post("{path}/taste", "")) == "403 had_your_share"
+    expect tito.get("/me").int_at("session_trays_left") == 4
+
+    _ = set_out(pia, path)
+    expect refusal(tito.post("{path}/taste", "")) == "403 had_your_share"
+    kill()
+    start([])
+    expect refusal(tito.post("{path}/taste", "")) == "403 had_your_share"
+    move_clock(1h)
+    expect refusal(tito.post("{path}/taste", "")) == "403 had_your_share"
+    _ = set_out(pia, other)
+    guess(tito, other)
+
+    uma = hire("uma", ["taster"])
+    for _ in 0..2 { guess(uma, path) }
+    expect ana.get(path).int_at("verdict.tasters") == 2
+    expect refusal(tito.post("{path}/taste", "")) == "409 closed"
+  })
+}
+
+test "`had_your_share` comes before the other reasons to have no tray" with scenarios {
+  with_server(() => {
+    var lab = open_lab(3)
+    _ = lab.replan(`"trays":7,"trays_per_taster":6`)
+    Lab { pia, tito, path, .. } = lab
+    for _ in 0..7 { _ = set_out(pia, path) }
+    for _ in 0..5 { guess(tito, path) }
+
+    // With no limit, these would be already_tasting, needs_rest, nothing_to_taste and held_before.
+    expect tito.post("{path}/taste", "").int_at("number") == 6
+    expect refusal(tito.post("{path}/taste", "")) == "403 had_your_share"
+    expect tito.post("{path}/trays/6/discard", "").status() == 200
+    expect refusal(tito.post("{path}/taste", "")) == "403 had_your_share"
+    guess(hire("uma", ["taster"]), path)
+    expect refusal(tito.post("{path}/taste", "")) == "403 had_your_share"
+    _ = set_out(pia, path)
+    expect refusal(tito.post("{path}/taste", "")) == "403 had_your_share"
+  })
+}
+
+test "tasters who claim and discard at once get just their share" with scenarios {
+  with_server(() => {
+    var lab = open_lab(3)
+    _ = lab.replan(`"trays":4,"trays_per_taster":1`)
+    for _ in 0..4 { _ = set_out(lab.pia, lab.path) }
+    (path, tasters) = (lab.path, [lab.tito, hire("uma", ["taster"])])
+    endings = simulate(only: [], () => tasks.map_index(4, i => {
+      tray = tasters[i % 2].post("{path}/taste", "")
+      if tray.status() != 200 { return refusal(tray) }
+      tasters[i % 2].post("{path}/trays/{tray.int_at("number")}/discard", "").text_at("taster")
+    }))
+
+    expect endings.sorted() == ["403 had_your_share", "403 had_your_share", "tito", "uma"]
+  })
+}
+
+test "a verdict's tasters are those who made its picks" with scenarios {
+  with_server(() => {
+    lab = open_lab(3)
+    uma = hire("uma", ["taster"])
+    _ = set_out(lab.pia, lab.path)
+    expect uma.post("{lab.path}/taste", "").status() == 200
+    expect uma.post("{lab.path}/trays/1/discard", "").status() == 200
+    finished = lab.finish(3)
+    expect finished.int_at("verdict.tasters") == 1 and not finished.contains("trays_per_taster")
+  })
+}
+
+test "a taster's share is from 1 to 500" with scenarios {
+  with_server(() => {
+    lab = open_lab(3)
+    expect [0, 1, 500, 501].map(
+      most => lab.try_plan(`"trays":3,"trays_per_taster":` + "{most}").status()
+    ) == [400, 201, 201, 400]
+  })
+}
+
 // ## Secret keys
 
 // Lets a test set a draw's `choice`, so that two worlds have the same codes and different keys.
@@ -830,7 +920,7 @@ fn set_up_team(name: Str) -> Customer {
   _ = buyer.post("/coffees/{lots.sample}/adjustments", `{"grams":-10}`)
   _ = buyer.post("{plan_strictly(buyer, lots)}/cancel", "")
   var lab = Lab { ana: buyer, pia: preparer, tito: taster, lots, path: "" }
-  _ = lab.replan(`"trays":3,"tolerance":0.5,"miss_risk":0.2`)
+  _ = lab.replan(`"trays":3,"tolerance":0.5,"miss_risk":0.2,"trays_per_taster":1`)
   path = plan(buyer, lots, 6)
   for _ in 0..4 { _ = set_out(preparer, path) }
   guess(taster, path)

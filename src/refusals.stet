@@ -25,6 +25,7 @@ pub fn of_comparison(reason: comparison.Refusal) -> error.Error {
     :nothing_to_taste => error.conflict("No tray is ready.", "nothing_to_taste")
     :prepared_here => error.forbidden("You've prepared for this comparison.", "prepared_here")
     :tasted_here => error.forbidden("You've tasted in this comparison.", "tasted_here")
+    :had_your_share => error.forbidden("You've had your share of its trays.", "had_your_share")
     :held_before => error.forbidden("Only remakes of your own trays are ready.", "held_before")
     :no_such_cup => error.bad_request("No cup on this tray has that code.", "no_such_cup")
     :no_such_tray => error.not_found()

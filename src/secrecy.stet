@@ -52,6 +52,14 @@ proof fn stages_hide_keys(first: [Tray], second: [Tray]) {
   }
 }
 
+proof fn shares_hide_keys(first: [Tray], second: [Tray], person: Str) {
+  require are_alike(first, second) and first.size <= 500
+  claim given_to(first, person) == given_to(second, person)
+
+  given_to_grows(first, second, person)
+  given_to_grows(second, first, person)
+}
+
 pub proof fn trays_hide_keys(first: Comparison, second: Comparison, person: Str) {
   require first.differs_only_in_keys(second) and first.status() is not :finished
   require not first.has_prepared(person)
@@ -120,6 +128,8 @@ pub fn tasting_hides_keys(
     == second.trays.find_where(
       tray => tray.stage == :ready and not tray.earlier_tasters.has(person)
     )
+  proof shares_hide_keys(first.trays, second.trays, person)
+  prove first.has_had_share(person) == second.has_had_share(person)
   ending = outcome(() => first.claim_to_taste(person))
   other_ending = outcome(() => second.claim_to_taste(person))
   proof_only(ending == other_ending and first.differs_only_in_keys(second))

@@ -7,6 +7,7 @@ pub type Finding = different | no_difference_found | match | slightly_different 
 pub data Verdict {
   difference: Difference,
   similarity: Similarity?,  // if the plan has a tolerance
+  tasters: Size,            // who made its picks
 }
 
 pub fn Verdict.finding(self) -> Finding {
