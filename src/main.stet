@@ -10,6 +10,7 @@ import server/http
 import server/members
 import server/saved_state
 import ./accounts
+import ./advice_routes
 import ./coffee_routes
 import ./comparison_routes
 import ./privacy
@@ -18,6 +19,7 @@ import ./tray_routes
 
 fn add_routes(edit router: http.Router<Text>) {
   accounts.add_routes(edit router)
+  advice_routes.add_routes(edit router)
   coffee_routes.add_routes(edit router)
   comparison_routes.add_routes(edit router)
   tray_routes.add_routes(edit router)

@@ -455,6 +455,7 @@ test "nobody can tell whether a pick was right before the end" with scenarios {
       () => pick(tito, path, tray, odd),
       () => pick(tito, path, tray, other),
     )
+    for outsider in [ana, pia] { _ = outsider.get(some_advice) }
   })
 }
 
@@ -573,6 +574,65 @@ test "a tolerance that's out of range or out of reach is refused, and takes no c
 
     expect lab.try_plan(`"trays":12,"tolerance":0.01,"miss_risk":0.5`).status() == 201
     expect lab.try_plan(`"trays":12,"tolerance":0.99,"miss_risk":0.001`).status() == 201
+  })
+}
+
+// ## Advice
+
+const some_advice = "/advice?tolerance=0.8&grams_per_cup=10"
+
+// Returns the trays, the two cutoffs, the grams of each coffee and the tasters.
+fn advice_for(member: TestClient, query: Str) -> Text {
+  reply = member.get("/advice?{query}")
+  ["trays", "different_from", "within_up_to", "grams_each", "tasters"]
+    .map(field => reply.json_at(field))
+    .join(" ")
+}
+
+test "advice sizes a plan, for any duty" with scenarios {
+  with_server(() => {
+    (ana, pia, tito) = (hire("ana", ["buyer"]), hire("pia", ["preparer"]), hire("tito", ["taster"]))
+    expect advice_for(ana, "tolerance=0.3&grams_per_cup=8.25") == "53 24 23 660.00 9"
+    expect advice_for(pia, "tolerance=0.5&miss_risk=0.05&grams_per_cup=10&trays_per_taster=2")
+      == "23 12 11 350.00 12"
+    expect advice_for(tito, "tolerance=0.1&grams_per_cup=1") == "447 166 165 672.00 75"
+    expect refusal(ana.get("/advice?tolerance=0.09&grams_per_cup=1")) == "400 too_many_trays"
+    expect refusal(hire("nadia", []).get("/advice?tolerance=0.09&grams_per_cup=1"))
+      == "403 not_your_duty"
+  })
+}
+
+test "advice has a plan's ranges" with scenarios {
+  with_server(() => {
+    ana = hire("ana", ["buyer"])
+    for query in [
+      "tolerance=0.3",
+      "grams_per_cup=1",
+      "tolerance=0&grams_per_cup=1",
+      "tolerance=1&grams_per_cup=1",
+      "tolerance=0.305&grams_per_cup=1",
+      "tolerance=0.3&grams_per_cup=0",
+      "tolerance=0.3&grams_per_cup=1000.01",
+      "tolerance=0.3&grams_per_cup=1&miss_risk=0.501",
+      "tolerance=0.3&grams_per_cup=1&significance=0.501",
+      "tolerance=0.3&grams_per_cup=1&trays_per_taster=0",
+      "tolerance=0.3&grams_per_cup=1&trays_per_taster=501",
+    ] {
+      expect ana.get("/advice?{query}").status() == 400
+    }
+  })
+}
+
+test "a plan made as advised takes that much coffee, and is never inconclusive" with scenarios {
+  correct = each(0..=4)
+  with_server(() => {
+    var lab = open_lab(3)
+    lab.lots = add_lots(lab.ana, 70)
+    expect advice_for(lab.ana, "tolerance=0.8&significance=0.2&grams_per_cup=10") == "4 3 2 70.00 1"
+    expect cutoffs(lab.replan(`"trays":4,"tolerance":0.8,"significance":0.2`)) == (3, 2)
+    expect stock_of(lab.ana, lab.lots.sample) == "0.00 70.00 0.00"
+    expect lab.finish(correct).text_at("verdict.finding")
+      == if correct < 3 { "match" } else { "different" }
   })
 }
 
@@ -850,6 +910,7 @@ test "no reply or refusal depends on the keys while a comparison is open" with s
     expect tere.post("{path}/taste", "").int_at("number") == 7
     expect pia.post("{path}/trays/5/ready", "").status() == 200
     expect refusal(tere.post("{path}/taste", "")) == "409 already_tasting"
+    for outsider in outsiders { _ = outsider.get(some_advice) }
     worlds.also_get(["/comparisons?status=open", "/comparisons?status=finished"])
   })
 }
@@ -866,6 +927,7 @@ test "canceling shows how much was poured, but not where the odd cups were" with
     expect lab.ana.post("{lab.path}/cancel", "").status() == 200
     expect refusal(lab.tito.post("{lab.path}/trays/1/discard", "")) == "409 closed"
     expect stock_of(lab.ana, lab.lots.sample) == "960.00 0.00 40.00"
+    for outsider in [lab.ana, lab.tito] { _ = outsider.get(some_advice) }
   })
 }
 
@@ -919,6 +981,10 @@ fn set_up_team(name: Str) -> Customer {
   lots = add_lots(buyer, 260)
   _ = buyer.post("/coffees/{lots.sample}/adjustments", `{"grams":-10}`)
   _ = buyer.post("{plan_strictly(buyer, lots)}/cancel", "")
+  _ = advice_for(
+    buyer,
+    "tolerance=0.8&miss_risk=0.2&significance=0.2&grams_per_cup=10&trays_per_taster=1",
+  )
   var lab = Lab { ana: buyer, pia: preparer, tito: taster, lots, path: "" }
   _ = lab.replan(`"trays":3,"tolerance":0.5,"miss_risk":0.2,"trays_per_taster":1`)
   path = plan(buyer, lots, 6)
@@ -934,6 +1000,7 @@ fn set_up_team(name: Str) -> Customer {
   }
 
   refused += [(taster, "/coffees/*"), (newcomer, "/coffees/*"), (newcomer, "/comparisons/*")]
+  refused += [(newcomer, "/advice")]
   refused += [(taster, "/comparisons/:id/prepare"), (preparer, "/comparisons/:id/taste")]
   Customer {
     people: [buyer, preparer, taster, newcomer],
