@@ -9,6 +9,7 @@ import ./changes
 import ./coffee { Grams }
 import ./comparison { Comparison, Dose, Plan, Status, TrayCount }
 import ./paging { PageSize }
+import ./refusals
 import ./similarity { Share, Tolerance }
 import ./state { database, Duty, State }
 import ./verdict { Finding, Verdict }
@@ -113,17 +114,36 @@ fn reply_for(id: Str, shown: Comparison) -> ComparisonReply {
   }
 }
 
-data Wanted is http.Query { status: Status?, from: Text = "", limit: PageSize = 50 }
+data Wanted is http.Query {
+  delivery_id: Text?,
+  status: Status?,
+  from: Text = "",
+  limit: PageSize = 50,
+}
+
 data ComparisonsReply is Json { comparisons: List<ComparisonReply>, next: Text? }
 
 fn list(caller: SignedIn<Text>, request: Request, wanted: Wanted) -> ComparisonsReply {
   database.read(request, state => {
     access.require_duty(state, caller.id, Duty.all)
-    page = if wanted.status is some(status) {
-      rows = state.comparisons.all_with_key(it => it.status, status.name)
-      rows.reversed().page(wanted.from, wanted.limit, reply_for)
-    } else {
-      state.comparisons.all().reversed().page(wanted.from, wanted.limit, reply_for)
+    if wanted.delivery_id is some(id) and state.coffees.get(id)?.kind != :delivery {
+      fail refusals.no_such_coffee(:delivery)
+    }
+
+    page = match (wanted.delivery_id, wanted.status) {
+      (none, none) => state.comparisons.all().reversed().page(wanted.from, wanted.limit, reply_for)
+      (none, some(status)) => {
+        rows = state.comparisons.all_with_key(it => it.status, status.name)
+        rows.reversed().page(wanted.from, wanted.limit, reply_for)
+      }
+      (some(id), none) => {
+        rows = state.comparisons.all_with_key(it => it.delivery, id)
+        rows.reversed().page(wanted.from, wanted.limit, reply_for)
+      }
+      (some(id), some(status)) => {
+        rows = state.comparisons.all_with_key(it => it.delivery_and_status, (id, status.name))
+        rows.reversed().page(wanted.from, wanted.limit, reply_for)
+      }
     }
 
     ComparisonsReply { comparisons: page.items, next: page.next }

@@ -805,6 +805,60 @@ test "a taster's share is from 1 to 500" with scenarios {
   })
 }
 
+// ## A delivery's history
+
+fn listed_paths(page: Reply) -> List<Text> {
+  List.filled_by(
+    page.int_at("comparisons.size"),
+    at => "/comparisons/{page.text_at("comparisons.{at}.id")}",
+  )
+}
+
+test "a delivery's history has all its comparisons and no others, by status and in pages"
+    with scenarios {
+  with_server(() => {
+    var lab = open_lab(3)
+    (ana, seven, canceled) = (lab.ana, lab.lots, lab.path)
+    eight = Lots { ..seven, delivery: add_coffee(ana, "delivery", 1000) }
+    expect ana.post("{canceled}/cancel", "").status() == 200
+    for lots in [eight, seven] {
+      lab.path = plan(ana, lots, 3)
+      _ = lab.finish(0)
+    }
+
+    _ = plan(ana, eight, 3)
+    (finished, open) = (lab.path, plan(ana, seven, 3))
+
+    history = "/comparisons?delivery_id={seven.delivery}"
+    first = lab.tito.get("{history}&limit=2")
+    expect listed_paths(first) == [open, finished]
+    last = ana.get("{history}&limit=2&from={first.text_at("next")}")
+    expect listed_paths(last) == [canceled] and not last.contains("next")
+    for (status, path) in [("open", open), ("finished", finished), ("canceled", canceled)] {
+      expect listed_paths(ana.get("{history}&status={status}")) == [path]
+    }
+
+    expect ana.post("{open}/cancel", "").status() == 200
+    newer = ana.get("{history}&status=canceled&limit=1")
+    older = ana.get("{history}&status=canceled&from={newer.text_at("next")}")
+    expect listed_paths(newer) == [open] and listed_paths(older) == [canceled]
+  })
+}
+
+test "only a delivery has a history, which may be empty" with scenarios {
+  with_server(() => {
+    Lab { ana, lots, .. } = open_lab(3)
+    untried = add_coffee(ana, "delivery", 1)
+    expect ana.get("/comparisons?delivery_id={untried}").json_at("comparisons") == "[]"
+    for id in [lots.sample, "x"] {
+      expect refusal(ana.get("/comparisons?delivery_id={id}")) == "400 no_such_delivery"
+    }
+
+    expect ana.get("/comparisons?delivery_id=").int_at("comparisons.size") == 1
+    expect refusal(hire("nadia", []).get("/comparisons?delivery_id=x")) == "403 not_your_duty"
+  })
+}
+
 // ## Secret keys
 
 // Lets a test set a draw's `choice`, so that two worlds have the same codes and different keys.
@@ -911,7 +965,11 @@ test "no reply or refusal depends on the keys while a comparison is open" with s
     expect pia.post("{path}/trays/5/ready", "").status() == 200
     expect refusal(tere.post("{path}/taste", "")) == "409 already_tasting"
     for outsider in outsiders { _ = outsider.get(some_advice) }
-    worlds.also_get(["/comparisons?status=open", "/comparisons?status=finished"])
+    worlds.also_get([
+      "/comparisons?status=open",
+      "/comparisons?status=finished",
+      "/comparisons?delivery_id={lots.delivery}",
+    ])
   })
 }
 

@@ -10,10 +10,19 @@ pub type Duty = buyer | preparer | taster
 // Someone to whom the admin has given duties. The row stays if those are all taken away.
 pub data Person { name: Text, duties: List<Duty> }
 
-pub data ComparisonIndexes { status: store.Index<Text> }
+pub data ComparisonIndexes {
+  status: store.Index<Text>,
+  delivery: store.Index<Text>,
+  delivery_and_status: store.Index<(Text, Text)>,
+}
 
 pub ComparisonIndexes is store.Indexes<Text, Comparison> {
-  fn add_keys(edit self, _id: Text, row: Comparison) { @status.add(row.status().name) }
+  fn add_keys(edit self, _id: Text, row: Comparison) {
+    status = row.status()
+    @status.add(status.name)
+    @delivery.add(row.plan.delivery_id)
+    @delivery_and_status.add((row.plan.delivery_id, status.name))
+  }
 }
 
 pub type State {
