@@ -1,5 +1,5 @@
 // Runs the largest comparison through the built server, with real sockets and files, and kills the
-// server halfway.
+// server halfway. It does that without a tolerance, and then with one.
 //
 // It's started in an empty folder, with the program's path in PROGRAM, a free port in PORT, and its
 // address in URL.
@@ -14,6 +14,9 @@ const correct = 185  // the fewest of 500 that show a difference
 // Worked out apart from this program, as the sum of C(500, k) * 2^(500 - k) for k from 185 up.
 const ways_end_with = "58220672134950804753"
 
+// And as the sum of C(500, k) * 120^k * 180^(500 - k) for k up to 185, which ends in zeros.
+const poor_ways_start_with = "33594313849401419123"
+
 type Grams = Decimal(2)
 
 data Joined is Json { id: Text, token: Text }
@@ -21,7 +24,17 @@ data Added is Json { id: Text }
 data Cup is Json { code: Int }
 data Tray is Json { number: Int, cups: List<Cup>, odd_code: Int? }
 data Trays is Json { trays: List<Tray> }
-data Verdict is Json { finding: Text, correct: Int, ways_as_good: Text }
+data Similarity is Json { ways_as_poor: Text }
+
+data Verdict is Json {
+  finding: Text,
+  correct: Int,
+  tasters: Int,
+  ways_as_good: Text,
+  similarity: Similarity?,
+}
+
+data Advice is Json { trays: Int }
 data Comparison is Json { verdict: Verdict? }
 data Coffee is Json { grams_left: Grams, grams_used: Grams }
 
@@ -80,12 +93,12 @@ fn run_tray(preparer: web.Client, taster: web.Client, id: Str, is_right: Bool) {
   _ = taster.post_json<Tray>("/comparisons/{id}/trays/{tray.number}/pick", pick)
 }
 
-fn main() {
-  var server = start()
+// Takes a comparison with coffees and tasters of its own from its plan to its verdict.
+fn run_comparison(edit server: exec.Child, team: Str, take terms: json.Writer) -> Verdict {
   admin = enter("login", "admin").api
-  (buyer, preparer) = (hire(admin, "ana", "buyer"), hire(admin, "pia", "preparer"))
+  (buyer, preparer) = (hire(admin, "{team}-ana", "buyer"), hire(admin, "{team}-pia", "preparer"))
   (sample, delivery) = (add_coffee(buyer, "sample"), add_coffee(buyer, "delivery"))
-  plan = json.object().put("sample_id", sample).put("delivery_id", delivery)
+  plan = terms.put("sample_id", sample).put("delivery_id", delivery)
   id = buyer.post_json<Added>(
     "/comparisons",
     plan.put("trays", trays).put("grams_per_cup", 10).finish(),
@@ -93,7 +106,7 @@ fn main() {
 
   // Each taster has one full session.
   for first in 0..trays by 6 {
-    taster = hire(admin, "taster{first}", "taster")
+    taster = hire(admin, "{team}-taster{first}", "taster")
     for tray in first..min(first + 6, trays) { run_tray(preparer, taster, id, tray < correct) }
     if first == 252 {
       _ = exec.stop(server, :kill, 0s)
@@ -102,7 +115,7 @@ fn main() {
   }
 
   verdict = buyer.get_json<Comparison>("/comparisons/{id}").verdict else panic("no verdict")
-  if verdict.finding != "different" or verdict.correct != correct { panic("the verdict is wrong") }
+  if verdict.correct != correct or verdict.tasters != 84 { panic("the verdict is wrong") }
   if not verdict.ways_as_good.ends_with(ways_end_with) { panic("the count is wrong") }
   listed = buyer.get_json<Trays>("/comparisons/{id}/trays").trays
   if listed.size != trays { panic("a tray is missing") }
@@ -111,6 +124,25 @@ fn main() {
   if stocks.sum(stock => stock.grams_used) != 15_000
       or stocks.sum(stock => stock.grams_left) != 5000 {
     panic("the grams don't add up")
+  }
+
+  verdict
+}
+
+fn main() {
+  var server = start()
+  plain = run_comparison(edit server, "plain", json.object())
+  if plain.finding != "different" { panic("the finding is wrong") }
+
+  terms = json.object().put("tolerance", 0.1).put("trays_per_taster", 6)
+  tolerant = run_comparison(edit server, "tolerant", terms)
+  if tolerant.finding != "slightly_different" { panic("the finding with a tolerance is wrong") }
+  similarity = tolerant.similarity else panic("no similarity")
+  if not similarity.ways_as_poor.starts_with(poor_ways_start_with) { panic("the count is wrong") }
+
+  asker = hire(enter("login", "admin").api, "beto", "buyer")
+  if asker.get_json<Advice>("/advice?tolerance=0.1&grams_per_cup=1000").trays != 447 {
+    panic("the advice is wrong")
   }
 
   if exec.stop(server, :term, 10s) is not :exited(0) { panic("the server didn't stop cleanly") }
