@@ -1,12 +1,9 @@
 // Runs the largest comparison through the built server, with real sockets and files, and kills the
 // server halfway. It does that without a tolerance, and then with one.
-//
-// It's started in an empty folder, with the program's path in PROGRAM, a free port in PORT, and its
-// address in URL.
 import exec
 import json { Json }
-import settings
 import web
+import ./client { Tray, enter, run_tray, start }
 
 const trays = 500
 const correct = 185  // the fewest of 500 that show a difference
@@ -19,10 +16,7 @@ const poor_ways_start_with = "33594313849401419123"
 
 type Grams = Decimal(2)
 
-data Joined is Json { id: Text, token: Text }
 data Added is Json { id: Text }
-data Cup is Json { code: Int }
-data Tray is Json { number: Int, cups: List<Cup>, odd_code: Int? }
 data Trays is Json { trays: List<Tray> }
 data Similarity is Json { ways_as_poor: Text }
 
@@ -38,36 +32,6 @@ data Advice is Json { trays: Int }
 data Comparison is Json { verdict: Verdict? }
 data Coffee is Json { grams_left: Grams, grams_used: Grams }
 
-// Starts the server, and waits until it says that it's ready.
-fn start() -> exec.Child {
-  program = settings.program("PROGRAM") else panic("PROGRAM isn't set")
-  options = exec.Start {
-    output: :pipe,
-    error: :inherit,
-    overrides: exec.any_environment(),
-    settings: [
-      exec.EnvVar { name: "ADMIN_NAME", value: "admin" },
-      exec.EnvVar { name: "ADMIN_PASSWORD", value: "a long password" },
-    ],
-  }
-
-  :started(server) = exec.start(program, options) else panic("the server didn't start")
-  if Exec.stream(server, :output)?.next() is none { panic("the server didn't start") }
-  server
-}
-
-data Member { id: Text, api: web.Client }
-
-// Sends a name and its password to /join or /login.
-fn enter(door: Str, name: Str) -> Member {
-  url = settings.url("URL") else panic("URL isn't set")
-  var api = web.Client { site: web.site(url) }
-  login = json.object().put("name", name).put("password", "a long password").finish()
-  joined = api.post_json<Joined>("/{door}", login)
-  api.auth = web.bearer_from_secret(copy joined.token, url)
-  Member { id: joined.id, api }
-}
-
 fn hire(admin: web.Client, name: Str, duty: Str) -> web.Client {
   member = enter("join", name)
   duties: List<Text> = [duty]
@@ -80,17 +44,6 @@ fn hire(admin: web.Client, name: Str, duty: Str) -> web.Client {
 fn add_coffee(buyer: web.Client, kind: Str) -> Text {
   body = json.object().put("name", "Huila").put("kind", kind).put("grams", 10_000).finish()
   buyer.post_json<Added>("/coffees", body).id
-}
-
-fn run_tray(preparer: web.Client, taster: web.Client, id: Str, is_right: Bool) {
-  prepared = preparer.post_json<Tray>("/comparisons/{id}/prepare", "\{}")
-  _ = preparer.post_json<Tray>("/comparisons/{id}/trays/{prepared.number}/ready", "\{}")
-  tray = taster.post_json<Tray>("/comparisons/{id}/taste", "\{}")
-  if tray.odd_code is not none { panic("the taster was sent the key") }
-  cup = tray.cups.first_where(each => (each.code == prepared.odd_code) == is_right)
-    else panic("the taster's codes aren't the preparer's")
-  pick = json.object().put("code", cup.code).finish()
-  _ = taster.post_json<Tray>("/comparisons/{id}/trays/{tray.number}/pick", pick)
 }
 
 // Takes a comparison with coffees and tasters of its own from its plan to its verdict.

@@ -1,0 +1,51 @@
+// What the scripts share. Each is started in an empty folder, with the program's path in PROGRAM, a
+// free port in PORT, and its address in URL.
+import exec
+import json { Json }
+import settings
+import web
+
+data Joined is Json { id: Text, token: Text }
+pub data Cup is Json { code: Int }
+pub data Tray is Json { number: Int, cups: List<Cup>, odd_code: Int? }
+
+// Starts the server, and waits until it says that it's ready.
+pub fn start() -> exec.Child {
+  program = settings.program("PROGRAM") else panic("PROGRAM isn't set")
+  options = exec.Start {
+    output: :pipe,
+    error: :inherit,
+    overrides: exec.any_environment(),
+    settings: [
+      exec.EnvVar { name: "ADMIN_NAME", value: "admin" },
+      exec.EnvVar { name: "ADMIN_PASSWORD", value: "a long password" },
+    ],
+  }
+
+  :started(server) = exec.start(program, options) else panic("the server didn't start")
+  if Exec.stream(server, :output)?.next() is none { panic("the server didn't start") }
+  server
+}
+
+pub data Member { id: Text, api: web.Client }
+
+// Sends a name and its password to /join or /login.
+pub fn enter(door: Str, name: Str) -> Member {
+  url = settings.url("URL") else panic("URL isn't set")
+  var api = web.Client { site: web.site(url) }
+  login = json.object().put("name", name).put("password", "a long password").finish()
+  joined = api.post_json<Joined>("/{door}", login)
+  api.auth = web.bearer_from_secret(copy joined.token, url)
+  Member { id: joined.id, api }
+}
+
+pub fn run_tray(preparer: web.Client, taster: web.Client, id: Str, is_right: Bool) {
+  prepared = preparer.post_json<Tray>("/comparisons/{id}/prepare", "\{}")
+  _ = preparer.post_json<Tray>("/comparisons/{id}/trays/{prepared.number}/ready", "\{}")
+  tray = taster.post_json<Tray>("/comparisons/{id}/taste", "\{}")
+  if tray.odd_code is not none { panic("the taster was sent the key") }
+  cup = tray.cups.first_where(each => (each.code == prepared.odd_code) == is_right)
+    else panic("the taster's codes aren't the preparer's")
+  pick = json.object().put("code", cup.code).finish()
+  _ = taster.post_json<Tray>("/comparisons/{id}/trays/{tray.number}/pick", pick)
+}

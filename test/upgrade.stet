@@ -1,0 +1,64 @@
+// Starts the built server on data that was saved before plans had tolerances. A scene can't do
+// this, since it can't check real password hashes.
+import exec
+import io
+import json { Json }
+import ./client { enter, run_tray, start }
+
+// This was written by the build that saved/0002 describes. Tito picked on all six trays of one
+// comparison, and got one right. Uma got the first of another's three trays wrong.
+const old_data = embed "before_tolerance/"
+
+data Similarity { all_ways: Text }
+
+data Verdict {
+  finding: Text,
+  correct: Int,
+  tasters: Int,
+  ways_as_good: Text,
+  all_ways: Text,
+  similarity: Similarity? = none,
+}
+
+data Comparison is Json {
+  id: Text,
+  delivery_id: Text,
+  tolerance: F64?,
+  trays_per_taster: Int?,
+  verdict: Verdict?,
+}
+
+data Comparisons is Json { comparisons: List<Comparison> }
+
+fn no_difference(correct: Int, ways_as_good: Str, all_ways: Str) -> Verdict {
+  Verdict { finding: "no_difference_found", correct, tasters: 1, ways_as_good, all_ways }
+}
+
+fn main() {
+  io.make_folders("data")
+  for (name, contents) in old_data { io.save("data/{name}", contents) }
+  server = start()
+  (ana, pia, uma) =
+    (enter("login", "ana").api, enter("login", "pia").api, enter("login", "uma").api)
+
+  saved = ana.get_json<Comparisons>("/comparisons").comparisons
+  [open, finished] = saved else panic("two comparisons were saved")
+  if finished.verdict != no_difference(correct: 1, ways_as_good: "665", all_ways: "729") {
+    panic("the old verdict has changed")
+  }
+
+  history = ana.get_json<Comparisons>("/comparisons?delivery_id={open.delivery_id}").comparisons
+  if history != saved { panic("the delivery's history is wrong") }
+
+  for _ in 0..2 { run_tray(pia, uma, open.id, is_right: false) }
+  ended = ana.get_json<Comparison>("/comparisons/{open.id}")
+  if ended.tolerance is not none or ended.trays_per_taster is not none {
+    panic("the plan has changed")
+  }
+
+  if ended.verdict != no_difference(correct: 0, ways_as_good: "27", all_ways: "27") {
+    panic("the new verdict is wrong")
+  }
+
+  if exec.stop(server, :term, 10s) is not :exited(0) { panic("the server didn't stop cleanly") }
+}
