@@ -78,6 +78,7 @@ pub data ComparisonReply is Json {
 
 fn reply_for(id: Str, shown: Comparison) -> ComparisonReply {
   claim (result.verdict?.finding == some(:match)) == shown.is_match()
+  claim result.verdict?.finding == shown.verdict()?.finding()
 
   Plan { sample_id, delivery_id, trays, grams_per_cup, significance, tolerance, trays_per_taster } =
     shown.plan
