@@ -1,8 +1,9 @@
 # Blind coffee tasting flights
-An HTTP service that tells a cooperative's buyers whether a delivery tastes different from the
+An HTTP service that tells a cooperative's buyers whether a delivery tastes like the
 sample that they approved. A buyer plans a *comparison* of so many trays. Preparers claim trays and
 pour three coded cups, two alike. Tasters claim them and pick the odd cup. Once every planned tray
-has been tasted, the service says whether they did better than guessing.
+has been tasted, the service says whether they did better than guessing, and if the plan has a
+tolerance, whether the delivery is a match.
 
 ## Running it
     stet build
@@ -38,9 +39,39 @@ done
 curl -s "127.0.0.1:8080$it" -H "Authorization: Bearer $ana" | field verdict
 ```
 
-The verdict's `finding` is `different` or `no_difference_found`. Of `all_ways` to guess, here 729,
-`ways_as_good` get at least as many `correct`. It's `different` when that share, the `p_value`, is no
-more than the plan's `significance`.
+That verdict's `finding` is `different` or `no_difference_found`. Of `all_ways` to guess, here 729,
+`ways_as_good` get at least as many `correct`. A difference is found when that share, the `p_value`,
+is no more than the plan's `significance`. `tasters` is how many people made the picks.
+
+## Planning for a match
+Finding no difference doesn't show that the coffees are alike. For that, a plan needs a `tolerance`:
+the share of tasters really telling them apart at which a lot no longer matches. Its `miss_risk`, 0.1
+by default, is the accepted chance of passing such a lot. Ask for advice, and plan that many trays:
+
+```sh
+advice=$(curl -s "127.0.0.1:8080/advice?tolerance=0.3&grams_per_cup=8.25&trays_per_taster=6" \
+  -H "Authorization: Bearer $ana")
+echo "$advice"  # {"trays":53,"different_from":24,"within_up_to":23,"grams_each":660.00,"tasters":9}
+
+call "$ana" "/coffees/$sample/adjustments" '{"grams": 500}' > /dev/null
+call "$ana" /comparisons "{\"sample_id\": \"$sample\", \"delivery_id\": \"$lot\", \"grams_per_cup\": 8.25,
+  \"trays\": $(echo "$advice" | field trays), \"tolerance\": 0.3, \"trays_per_taster\": 6}"
+```
+
+The comparison shows `different_from`, the lowest score that finds a difference, and `within_up_to`,
+the highest that's within tolerance. So here up to 23 right is a match. The `finding` is:
+
+| | within tolerance | not within |
+|-|-|-|
+| no difference found | `match` | `inconclusive` |
+| difference found | `slightly_different` | `different` |
+
+The verdict also has `similarity`. At the tolerance, a pick is right in 100 + 200 × `tolerance` of 300
+ways. Of `all_ways` that the picks can then go, `ways_as_poor` get no more right than the tasters did.
+The score is within tolerance when that share, its `p_value`, is no more than the `miss_risk`.
+
+Plan exactly the trays that were advised. With 54 here, 24 right would be inconclusive. And since a
+lot that's retried often enough passes by luck, look at its history, `GET /comparisons?delivery_id=…`.
 
 ## Routes
 | Route | Who | What it takes or does |
@@ -51,12 +82,13 @@ more than the plan's `significance`.
 | `POST /coffees` | buyer | `name`, `kind` (`sample` or `delivery`) and `grams` |
 | `POST /coffees/:id/adjustments` | buyer | `grams` to add, or to write off if negative |
 | `GET /coffees`, `GET /coffees/:id` | buyer, preparer | `grams_left`, `grams_set_aside` and `grams_used` |
-| `POST /comparisons` | buyer | `sample_id`, `delivery_id`, `trays` (up to 500), `grams_per_cup`, and perhaps `significance` |
-| `GET /comparisons`, `GET /comparisons/:id` | any duty | Plan, progress and verdict. The list takes `?status=` `open`, `finished` or `canceled` |
+| `GET /advice` | any duty | `?tolerance=` and `grams_per_cup`, and perhaps `miss_risk`, `significance` and `trays_per_taster`. It's `too_many_trays` if no number up to 500 is enough |
+| `POST /comparisons` | buyer | `sample_id`, `delivery_id`, `trays` (up to 500), `grams_per_cup`, and perhaps `significance`, `tolerance`, `miss_risk` and `trays_per_taster` |
+| `GET /comparisons`, `GET /comparisons/:id` | any duty | Plan, progress and verdict. The list takes `?status=` `open`, `finished` or `canceled`, and `?delivery_id=` |
 | `POST /comparisons/:id/cancel` | buyer | Ends it with no verdict |
 | `POST /comparisons/:id/prepare` | preparer | Claims a tray, and says what goes in each cup, from the left |
 | `POST /comparisons/:id/trays/:number/ready` | its preparer | Offers it to the tasters |
-| `POST /comparisons/:id/taste` | taster | Claims a tray that's ready, but no remake of their own, and gives its codes |
+| `POST /comparisons/:id/taste` | taster | Claims a tray that's ready, but no remake of their own and none beyond `trays_per_taster`, and gives its codes |
 | `POST /comparisons/:id/trays/:number/pick` | its taster | `code` of the odd cup |
 | `POST /comparisons/:id/trays/:number/discard` | its holder, buyer | Gives up on a tray, which is then made again |
 | `GET /comparisons/:id/trays` | any duty | A buyer gets all of them, and others their own |
@@ -70,6 +102,8 @@ an `Idempotency-Key` header.
 **Of the code that keeps a comparison, a coffee or a session,** for every input:
 - No account both prepares and tastes in one comparison, so none tastes a tray that it prepared.
 - Nobody is given the remake of a tray that they've held to taste, however often it's remade.
+- Nobody is given more of a comparison's trays than its `trays_per_taster`. Each tray that they claim
+  counts, and no discard, remake or other change lowers that count.
 - Until a comparison has finished, its view of the trays gives a key only to that tray's preparer,
   and a pick only to its taster. A preparer's view has the key that the pick is judged against.
 - A tray has two cups alike and one different. The six orders are used equally often, give or take
@@ -80,6 +114,12 @@ an `Idempotency-Key` header.
 - The verdict counts the picks that left two cups alike, and finds a difference exactly when the
   binomial chance of doing that well is within the significance. The function that works out its two
   counts is exact. That they reach the reply unchanged is only tested.
+- A comparison's reply says `match` exactly when all the planned trays are tasted, no difference is
+  found, and the score is within the plan's tolerance. The functions that work out `similarity`'s two
+  counts, `different_from` and `within_up_to` are exact. That those reach a reply is only tested.
+- The search for advice finds the fewest trays, if there are any up to 500, at which both tests can
+  be met and every score meets one. A plan with those trays, and the same significance, tolerance and
+  miss risk, passes both checks for too few trays, and never ends `inconclusive`.
 - A coffee's grams set aside and used never exceed what came in. A comparison never pours more than
   it has set aside, and each tray that's claimed adds its cups to what will be charged.
 - A session takes a tray exactly when it isn't holding one, and has had under six or an hour's rest.
@@ -119,15 +159,22 @@ The rest is only tested: that a route accepts a valid request, and saves what wa
 read passes the right person and checks their duty; that replies have the right fields; that putting
 a tray down frees its taster; that a plan with too few trays is refused; that tray numbers never
 repeat; that each tray gets fair luck of its own, and its codes say nothing of its order; the
-rounded `p_value`; and what happens in races, crashes and retries.
+rounded `p_value`s; which finding a verdict has when it isn't a match; its `tasters`; the advice's
+grams and tasters; the order of refusals; a delivery's history; that data from before tolerances
+opens; and what happens in races, crashes and retries.
 
 ## Where the secrecy stops
 Trays 1 to 6, 7 to 12 and so on each have all six orders, and a taster sees the numbers. So someone
 who is sure of five keys in a run knows the sixth, and fewer still improve a guess. The verdict
 counts every guess as one in three all the same. So a taster who just picks left, middle and right in
-turn gets identical coffees called different up to 6.7% of the time, at a significance of 5%. To keep
-the clues small, spread each run over several tasters who don't confer. One run says nothing about
-another.
+turn gets identical coffees called different up to 6.7% of the time, at a significance of 5%.
+
+The balance can lift the miss risk slightly, as it does the significance. If those who can't tell the
+coffees apart pick in that way, the 53 trays above pass a lot that's at the tolerance 10.4% of the
+time, at a miss risk of 10%. With a tolerance of 0.1, it can reach 11.6%.
+
+To keep the clues small, spread each run over several tasters who don't confer, as `trays_per_taster`
+1 does. One run says nothing about another.
 
 Canceling charges for the cups that were poured, so the stock then shows how many trays had each
 coffee twice. It doesn't show where an odd cup was, and nobody tastes those trays afterward.
