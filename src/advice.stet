@@ -24,9 +24,7 @@ pub fn fewest_trays(significance: Significance, tolerance: Tolerance) -> Advice?
   }
 
   // One more tray can open a gap between the two tests again, so a binary search wouldn't do.
-  for trays in 1..501 {
-    invariant every fewer in 1..trays { not is_enough(fewer, significance, tolerance) }
-
+  for trays in 1..=500 {
     if advice_at(trays, significance, tolerance) is some(advised) { return advised }
   }
 
@@ -40,6 +38,7 @@ fn advice_at(trays: TrayCount, significance: Significance, tolerance: Tolerance)
   different_from = try binomial.different_from(trays, significance)
   within_up_to = try similarity.within_up_to(trays, tolerance)
   if different_from > within_up_to + 1 {
+    // This score would be inconclusive.
     prove not similarity.is_within(trays, within_up_to + 1, tolerance)
     prove not binomial.beats_guessing(trays, within_up_to + 1, significance)
     return none

@@ -86,8 +86,6 @@ pub fn rare_from(trays: Size, odds: Odds, risk: Risk) -> Size? {
   var term = Integer.from_int(odds.hit).pow(trays), total = term, hits = trays
   proof all_hits(trays, odds)
   loop {
-    invariant 0 <= hits <= trays
-    invariant term.value() == ways_exactly(trays, hits, odds)
     invariant total.value() == ways_at_least(trays, hits, odds)
     invariant every more in hits + 1..=trays { is_rare(trays, more, odds, risk) }
 
@@ -114,7 +112,7 @@ pub fn count_ways_at_least(trays: Size, fewest: Size, odds: Odds) -> Integer {
   var term = Integer.from_int(odds.hit).pow(trays), total = term, hits = trays
   proof all_hits(trays, odds)
   while hits > fewest {
-    invariant fewest <= hits <= trays
+    // The proof can do without these, but they say what the two numbers are.
     invariant term.value() == ways_exactly(trays, hits, odds)
     invariant total.value() == ways_at_least(trays, hits, odds)
 

@@ -55,9 +55,6 @@ proof fn stages_hide_keys(first: [Tray], second: [Tray]) {
 proof fn shares_hide_keys(first: [Tray], second: [Tray], person: Str) {
   require are_alike(first, second) and first.size <= 500
   claim given_to(first, person) == given_to(second, person)
-
-  given_to_grows(first, second, person)
-  given_to_grows(second, first, person)
 }
 
 pub proof fn trays_hide_keys(first: Comparison, second: Comparison, person: Str) {
