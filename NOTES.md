@@ -1,14 +1,20 @@
 # Notes
 
 ## Open questions
-None.
+- The ticket asks for a panel's `correct` from planning onward, but it's left out until the comparison
+  has finished. While it's open, a taster who read it after each pick would learn keys, and so rule
+  orders out for the trays to come (rule 2). That goes for buyers too, since a buyer may taste, and a
+  running score can tell the verdict early (rule 4). Is that what the owner wants?
+- Should a canceled comparison's panel have `correct`? It doesn't, since canceling five right picks of
+  six would then tell the verdict (rule 4), and a canceled comparison has never shown its keys. Nobody
+  tastes its trays afterward, so showing it would spoil no tasting.
 
 ## Rules that must always hold
 1. Nobody tastes a tray that they prepared.
 2. Nobody learns a tray's key before they taste it. Nothing that a taster is sent while a comparison
-   is open depends on its keys, be it a tray, the stock or a refusal, and nobody is given the remake
-   of a tray that they've held. The secrecy stops at what rule 3 gives away: whoever tells some keys
-   by taste, or sees them, can rule those orders out for the rest of that run of six trays.
+   is open depends on its keys, be it a tray, the panel, the stock or a refusal, and nobody is given
+   the remake of a tray that they've held. The secrecy stops at what rule 3 gives away: whoever tells
+   some keys by taste, or sees them, can rule those orders out for the rest of that run of six trays.
 3. Within a comparison, the six cup orders are used equally often, give or take one.
 4. There's no verdict until the planned number of trays has been tasted. The plan and the picks
    never change.
@@ -21,6 +27,10 @@ None.
    and exact counts put the score within the tolerance that was planned.
 10. Nobody is given more of a comparison's trays than its `trays_per_taster`.
 11. A plan made as advised never ends inconclusive.
+12. A finished comparison's panel agrees with its verdict. In a buyer's list, `picks` add up to the
+    planned trays, `correct` adds up to the verdict's, and the rows with a pick are as many as its
+    `tasters`.
+13. Only a buyer is sent someone else's row of a panel.
 
 ## Other rules
 - A plan is refused if even a perfect score couldn't reach its significance, as with two trays at
@@ -54,6 +64,9 @@ None.
   That comes after `closed`, and before `nothing_to_taste`, `held_before`, `already_tasting` and
   `needs_rest`.
 - A verdict's `tasters` counts those who made its picks, and not someone whose trays were all discarded.
+- A panel has a row for everyone who has claimed a tray to taste, even if they've since lost that duty.
+  Its `trays_given` is the count for `trays_per_taster`, so it misses a tray whose remake has no record
+  of who held it, and can then be 0.
 - A delivery's history has all its comparisons, newest first, whatever their sample or status. A blank
   `?delivery_id=` filters nothing, like a blank `?status=`.
 - A session spans all comparisons. A tray counts toward it even if it's discarded or canceled, and the
