@@ -63,6 +63,8 @@ fn Tray.was_given_to(self, person: Str) -> Bool {
   @taster == some(person) or @earlier_tasters.has(person)
 }
 
+fn Tray.was_picked_by(self, person: Str) -> Bool { @stage is :tasted and @taster == some(person) }
+
 // A tray is added when a preparer claims it, so a key doesn't exist until it's needed. The
 // remake of a discarded tray takes its place and its order, which keeps the balance.
 pub type Comparison {
@@ -493,6 +495,25 @@ pub fn Comparison.trays_for(self, person: Str) -> List<TrayView> {
     taster: tray.taster,
     key: if is_finished or tray.preparer == person { tray.order } else { none },
     pick: if is_finished or tray.taster == some(person) { tray.pick } else { none },
+  })
+}
+
+// How one taster has done.
+pub data Tally { taster: Text, trays_given: Size, picks: Size, correct: Size? }
+
+// A tally for everyone who has claimed a tray to taste. A score would tell its taster keys, and a
+// buyer the verdict, so there's none unless the comparison has finished.
+pub fn Comparison.panel(self) -> List<Tally> {
+  is_finished = @status() is :finished
+  @tasters.keys().map(taster => Tally {
+    taster,
+    trays_given: given_to(@trays, taster),
+    picks: @trays.count(tray => tray.was_picked_by(taster)),
+    correct: if is_finished {
+      @trays.count(tray => tray.was_picked_by(taster) and tray.pick == tray.order.odd_cup)
+    } else {
+      none
+    },
   })
 }
 

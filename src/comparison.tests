@@ -141,6 +141,7 @@ test "nothing that a taster can see depends on the keys" (steps: [(Step, u8, u8,
     if first.status() is :finished { return }
 
     expect Kind.all.all(kind => first.booking(kind) == second.booking(kind))
+    expect first.panel() == second.panel()
     for viewer in people.filter(each => not first.preparers.has(each)) {
       expect first.trays_for(viewer) == second.trays_for(viewer)
     }
@@ -178,6 +179,37 @@ test "a taster is refused exactly when they've claimed their share" (steps: [(St
     expect (refused == :had_your_share) == (claims.count(taster => taster == person) == most)
     if refused is none { claims.push(person) }
   }
+}
+
+// This keeps its own record of claims and picks. Every pick is the middle cup.
+test "the panel has each claim and pick, and a score once it has finished" (
+  steps: [(Step, u8, u8); 200],
+) {
+  var made = planned(each(2, 6)), claims = List<Text>(), picks = List<(Text, Bool)>()
+  for (step, who, luck) in steps {
+    person = if step is :prepare | :ready { people[0] } else { people[1 + who % 3] }
+    held = made.trays.first_where(tray => tray.stage == :tasting and tray.taster == some(person))
+    is_right = held?.order is some(:sds | :dsd)
+    if made.try_step(step, person, luck % 60) is not none { continue }
+    if step is :taste { claims.push(person) }
+    if step is :pick { picks.push((person, is_right)) }
+    expect made.panel() == Set.of(claims).map(taster => Tally {
+      taster,
+      trays_given: claims.count(claimer => claimer == taster),
+      picks: picks.count(pick => pick.0 == taster),
+      correct: if picks.size == made.plan.trays {
+        picks.count(pick => pick.0 == taster and pick.1)
+      } else {
+        none
+      },
+    })
+  }
+}
+
+// Remakes didn't always remember who had held the trays that they replace.
+test "a taster whom an old remake forgot is still on the panel" {
+  saved = Comparison { ..planned(3), tasters: Set.of(["tito"]) }
+  expect saved.panel() == [Tally { taster: "tito", trays_given: 0, picks: 0, correct: none }]
 }
 
 test "whatever has happened, it can be finished, and is charged for what was poured" (
