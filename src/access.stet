@@ -1,6 +1,6 @@
 // Who may do what.
 import error
-import ./comparison { Comparison, TrayView }
+import ./comparison { Comparison, Tally, TrayView }
 import ./state { Duty, State }
 
 // Fails with 403 unless the member has one of these duties.
@@ -15,4 +15,10 @@ pub fn listed_trays(state: State, member_id: Str, shown: Comparison) -> List<Tra
   is_buyer = state.is_buyer(member_id)
   shown.trays_for(member_id)
     .filter(tray => is_buyer or tray.preparer == member_id or tray.taster == some(member_id))
+}
+
+// The same goes for the panel.
+pub fn listed_tallies(state: State, member_id: Str, shown: Comparison) -> List<Tally> {
+  is_buyer = state.is_buyer(member_id)
+  shown.panel().filter(tally => is_buyer or tally.taster == member_id)
 }

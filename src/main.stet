@@ -13,6 +13,7 @@ import ./accounts
 import ./advice_routes
 import ./coffee_routes
 import ./comparison_routes
+import ./panel_routes
 import ./privacy
 import ./state { admin_role, database }
 import ./tray_routes
@@ -22,6 +23,7 @@ fn add_routes(edit router: http.Router<Text>) {
   advice_routes.add_routes(edit router)
   coffee_routes.add_routes(edit router)
   comparison_routes.add_routes(edit router)
+  panel_routes.add_routes(edit router)
   tray_routes.add_routes(edit router)
   router.health("/healthz", () => true)
 }

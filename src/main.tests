@@ -715,7 +715,7 @@ test "a remake never goes to someone who held a tray that it replaces" with scen
   })
 }
 
-// ## The panel
+// ## A taster's share
 
 test "a taster's share counts discarded trays, and outlasts a remake, a crash and a rest"
     with scenarios {
@@ -802,6 +802,132 @@ test "a taster's share is from 1 to 500" with scenarios {
     expect [0, 1, 500, 501].map(
       most => lab.try_plan(`"trays":3,"trays_per_taster":` + "{most}").status()
     ) == [400, 201, 201, 400]
+  })
+}
+
+// ## The panel
+
+// Returns each row as its taster, trays given, picks and, if it has one, score.
+fn panel_for(member: TestClient, path: Str) -> List<Text> {
+  json.parse(member.get("{path}/panel").body).at("panel").items().map(row => {
+    counts = "{row.at("taster").text()} {row.at("trays_given").int()} {row.at("picks").int()}"
+    if row.at("correct").opt_int() is some(correct) { "{counts} {correct}" } else { counts }
+  })
+}
+
+// Runs a tray with this taster for each of the picks, which are true if they're to be right.
+fn Lab.run_trays(self, taster: TestClient, picks: [Bool]) {
+  for is_right in picks {
+    expect Lab { ..self, tito: taster }.run_tray(is_right).status() == 200
+  }
+}
+
+test "a buyer gets the whole panel with the best first, and others just their own row"
+    with scenarios {
+  with_server(() => {
+    lab = open_lab(6)
+    Lab { ana, pia, tito, path, .. } = lab
+    lab.run_trays(tito, [true, false, true])
+    lab.run_trays(hire("uma", ["taster"]), [true, true])
+    lab.run_trays(hire("vera", ["taster"]), [false])
+    expect panel_for(ana, path) == ["uma 2 2 2", "tito 3 3 2", "vera 1 1 0"]
+    expect ana.get(path).int_at("verdict.correct") == 4
+    expect ana.get(path).int_at("verdict.tasters") == 3
+    kill()
+    start([])
+    expect panel_for(ana, path) == ["uma 2 2 2", "tito 3 3 2", "vera 1 1 0"]
+
+    expect tito.get("{path}/panel").body
+      == `{"panel":[{"taster":"tito","trays_given":3,"picks":3,"correct":2}]}`
+    expect pia.get("{path}/panel").body == `{"panel":[]}`
+    nadia = hire("nadia", [])
+    expect refusal(nadia.get("{path}/panel")) == "403 not_your_duty"
+    expect refusal(nadia.get("/comparisons/x/panel")) == "403 not_your_duty"
+    expect ana.get("/comparisons/x/panel").status() == 404
+  })
+}
+
+test "tasters who did equally well are listed by name" with scenarios {
+  with_server(() => {
+    lab = open_lab(4)
+    lab.run_trays(hire("vera", ["taster"]), [true, false])
+    lab.run_trays(lab.tito, [false, true])
+    expect panel_for(lab.ana, lab.path) == ["tito 2 2 1", "vera 2 2 1"]
+  })
+}
+
+test "names are compared by their code points" with scenarios {
+  with_server(() => {
+    lab = open_lab(4)
+    for name in ["ángel", "beto", "Zoe", "bet"] { lab.run_trays(hire(name, ["taster"]), [true]) }
+    expect panel_for(lab.ana, lab.path) == ["Zoe 1 1 1", "bet 1 1 1", "beto 1 1 1", "ángel 1 1 1"]
+  })
+}
+
+test "the panel counts trays that were discarded and remade" with scenarios {
+  with_server(() => {
+    lab = open_lab(3)
+    Lab { ana, pia, tito, path, .. } = lab
+    uma = hire("uma", ["taster"])
+    _ = set_out(pia, path)
+    expect tito.post("{path}/taste", "").int_at("number") == 1
+    expect ana.post("{path}/trays/1/discard", "").status() == 200
+    lab.run_trays(uma, [true, false])
+    _ = set_out(pia, path)
+    expect uma.post("{path}/taste", "").int_at("number") == 4
+    expect uma.post("{path}/trays/4/discard", "").status() == 200
+    lab.run_trays(hire("vera", ["taster"]), [false])
+    expect panel_for(ana, path) == ["uma 3 2 1", "tito 1 0 0", "vera 1 1 0"]
+    expect ana.get(path).int_at("verdict.correct") == 1
+    expect ana.get(path).int_at("verdict.tasters") == 2
+  })
+}
+
+test "a taster is on the panel once they claim a tray, and stays without the duty" with scenarios {
+  with_server(() => {
+    Lab { ana, pia, tito, path, .. } = open_lab(3)
+    expect panel_for(ana, path) == []
+    _ = set_out(pia, path)
+    expect panel_for(ana, path) == []
+    expect tito.post("{path}/taste", "").status() == 200
+    expect panel_for(ana, path) == ["tito 1 0"]
+
+    set_duties(tito.get("/me").text_at("id"), [])
+    expect panel_for(ana, path) == ["tito 1 0"]
+    expect refusal(tito.get("{path}/panel")) == "403 not_your_duty"
+  })
+}
+
+// Ana tastes as well as buying. By their scores, the order would be Tito, Ana and Uma.
+test "an open or canceled panel has no scores, and isn't in their order" with scenarios {
+  with_server(() => {
+    lab = open_lab(6)
+    Lab { ana, tito, path, .. } = lab
+    set_duties(ana.get("/me").text_at("id"), ["buyer", "taster"])
+    lab.run_trays(tito, [true, true])
+    lab.run_trays(ana, [true, false])
+    lab.run_trays(hire("uma", ["taster"]), [false])
+    if each(false, true) { expect ana.post("{path}/cancel", "").status() == 200 }
+    expect panel_for(ana, path) == ["uma 1 1", "ana 2 2", "tito 2 2"]
+    expect tito.get("{path}/panel").body
+      == `{"panel":[{"taster":"tito","trays_given":2,"picks":2}]}`
+  })
+}
+
+test "a panel that's read during the last pick has every score or none" with scenarios {
+  with_server(() => {
+    lab = open_lab(3)
+    Lab { ana, pia, tito, path, .. } = lab
+    lab.run_trays(hire("uma", ["taster"]), [true, true])
+    code = set_out(pia, path).int_at("odd_code")
+    tray = tito.post("{path}/taste", "")
+    panels = simulate(only: [], () => tasks.map_index(2, i => {
+      if i == 0 { expect pick(tito, path, tray, code).status() == 200 }
+      panel_for(ana, path)
+    }))
+
+    expect panels[0] == ["uma 2 2 2", "tito 1 1 1"]
+    expect panels[1] == panels[0] or panels[1] == ["tito 1 0", "uma 2 2"]
   })
 }
 
@@ -912,7 +1038,7 @@ fn Lab.split_keys(
 // two_worlds reads every route when a scene ends. This is for the moments before that.
 fn Lab.look_around(self, outsiders: [TestClient]) {
   for outsider in outsiders {
-    for path in ["/me", "/coffees", "/comparisons", @path, "{@path}/trays"] {
+    for path in ["/me", "/coffees", "/comparisons", @path, "{@path}/trays", "{@path}/panel"] {
       _ = outsider.get(path)
     }
   }

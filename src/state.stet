@@ -37,6 +37,10 @@ pub State is store.Tables
 pub const database = saved_state.Database<State>.new()
 pub const admin_role = 1
 
+pub fn State.name_of(self, member_id: Str) -> Text {
+  @people.get(member_id)?.name else panic("whoever has had a duty keeps their row")
+}
+
 pub fn State.duties_of(self, member_id: Str) -> List<Duty> {
   @people.get(member_id)?.duties else []
 }

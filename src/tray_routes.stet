@@ -51,15 +51,11 @@ fn reply_for(state: State, shown: Comparison, tray: TrayView) -> TrayReply {
     number: tray.number,
     stage: tray.stage.name,
     cups,
-    preparer: name_of(state, tray.preparer),
-    taster: tray.taster.map(taster => name_of(state, taster)),
+    preparer: state.name_of(tray.preparer),
+    taster: tray.taster.map(taster => state.name_of(taster)),
     odd_code: tray.key.map(key => tray.codes[key.odd_cup]),
     picked_code: tray.pick.map(cup => tray.codes[cup]),
   }
-}
-
-fn name_of(state: State, member_id: Str) -> Text {
-  state.people.get(member_id)?.name else panic("whoever has had a duty keeps their row")
 }
 
 // One tray, as a member sees it just after they've changed it.
