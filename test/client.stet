@@ -8,6 +8,8 @@ import web
 data Joined is Json { id: Text, token: Text }
 pub data Cup is Json { code: Int }
 pub data Tray is Json { number: Int, cups: List<Cup>, odd_code: Int? }
+pub data PanelRow is Json { taster: Text, trays_given: Int, picks: Int, correct: Int? }
+data Panel is Json { panel: List<PanelRow> }
 
 // Starts the server, and waits until it says that it's ready.
 pub fn start() -> exec.Child {
@@ -48,4 +50,8 @@ pub fn run_tray(preparer: web.Client, taster: web.Client, id: Str, is_right: Boo
     else panic("the taster's codes aren't the preparer's")
   pick = json.object().put("code", cup.code).finish()
   _ = taster.post_json<Tray>("/comparisons/{id}/trays/{tray.number}/pick", pick)
+}
+
+pub fn panel_for(member: web.Client, id: Str) -> List<PanelRow> {
+  member.get_json<Panel>("/comparisons/{id}/panel").panel
 }

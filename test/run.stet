@@ -3,7 +3,7 @@
 import exec
 import json { Json }
 import web
-import ./client { Tray, enter, run_tray, start }
+import ./client { PanelRow, Tray, enter, panel_for, run_tray, start }
 
 const trays = 500
 const correct = 185  // the fewest of 500 that show a difference
@@ -72,6 +72,17 @@ fn run_comparison(edit server: exec.Child, team: Str, take terms: json.Writer) -
   if not verdict.ways_as_good.ends_with(ways_end_with) { panic("the count is wrong") }
   listed = buyer.get_json<Trays>("/comparisons/{id}/trays").trays
   if listed.size != trays { panic("a tray is missing") }
+
+  // Thirty tasters got all six right, and the next got five. The last had just two trays.
+  panel = panel_for(buyer, id)
+  if panel.size != 84
+      or panel.sum(row => row.picks) != trays
+      or panel[..30].any(row => row.correct != 6)
+      or panel[30] != PanelRow { taster: "{team}-taster180", trays_given: 6, picks: 6, correct: 5 }
+      or panel[31] != PanelRow { taster: "{team}-taster498", trays_given: 2, picks: 2, correct: 0 }
+      or panel[32..].any(row => row.correct != 0) {
+    panic("the panel is wrong")
+  }
 
   stocks = [sample, delivery].map(coffee => buyer.get_json<Coffee>("/coffees/{coffee}"))
   if stocks.sum(stock => stock.grams_used) != 15_000

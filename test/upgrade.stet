@@ -3,7 +3,7 @@
 import exec
 import io
 import json { Json }
-import ./client { enter, run_tray, start }
+import ./client { PanelRow, enter, panel_for, run_tray, start }
 
 // This was written by the build that saved/0002 describes. Tito picked on all six trays of one
 // comparison, and got one right. Uma got the first of another's three trays wrong.
@@ -45,6 +45,13 @@ fn main() {
   [open, finished] = saved else panic("two comparisons were saved")
   if finished.verdict != no_difference(correct: 1, ways_as_good: "665", all_ways: "729") {
     panic("the old verdict has changed")
+  }
+
+  if panel_for(ana, finished.id)
+        != [PanelRow { taster: "tito", trays_given: 6, picks: 6, correct: 1 }]
+      or panel_for(ana, open.id)
+        != [PanelRow { taster: "uma", trays_given: 1, picks: 1, correct: none }] {
+    panic("an old comparison's panel is wrong")
   }
 
   history = ana.get_json<Comparisons>("/comparisons?delivery_id={open.delivery_id}").comparisons
