@@ -19,6 +19,15 @@ pub fn listed_trays(state: State, member_id: Str, shown: Comparison) -> List<Tra
 
 // The same goes for the panel.
 pub fn listed_tallies(state: State, member_id: Str, shown: Comparison) -> List<Tally> {
+  claim if state.is_buyer(member_id) {
+    result == shown.panel()
+  } else {
+    result.size <= 1 and every tally in result { tally.taster == member_id }
+  }
+
   is_buyer = state.is_buyer(member_id)
-  shown.panel().filter(tally => is_buyer or tally.taster == member_id)
+  listed = shown.panel().filter(tally => is_buyer or tally.taster == member_id)
+  prove listed.all_distinct(tally => tally.taster)
+  prove if listed.size > 1 { listed[0].taster != listed[1].taster }
+  listed
 }

@@ -87,6 +87,10 @@ pub type Comparison {
   }
   // Nobody tastes a tray that they prepared.
   claim every tray in @trays { tray.taster != some(tray.preparer) }
+  // Every pick is somebody's.
+  claim every tray in @trays {
+    if tray.stage is :tasted { tray.taster is not none }
+  }
   // A remake has the key of the tray that it replaces, which that tray's taster may have seen.
   claim every tray in @trays {
     if tray.taster is some(taster) { not tray.earlier_tasters.has(taster) }
@@ -504,17 +508,88 @@ pub data Tally { taster: Text, trays_given: Size, picks: Size, correct: Size? }
 // A tally for everyone who has claimed a tray to taste. A score would tell its taster keys, and a
 // buyer the verdict, so there's none unless the comparison has finished.
 pub fn Comparison.panel(self) -> List<Tally> {
+  claim every tally in result { (tally.correct is not none) == @is_all_tasted() }
+  claim result.map(tally => tally.taster) == @tasters.keys()
+  claim result.all_distinct(tally => tally.taster)
+  claim if @verdict() is some(found) {
+    result.sum(tally => tally.picks) == @plan.trays
+      and result.sum(tally => tally.correct else 0) == found.difference.correct
+      and result.count(tally => tally.picks > 0) == found.tasters
+  }
+
   is_finished = @status() is :finished
-  @tasters.keys().map(taster => Tally {
+  tallies = @tasters.keys().map(taster => Tally {
     taster,
     trays_given: given_to(@trays, taster),
-    picks: @trays.count(tray => tray.was_picked_by(taster)),
-    correct: if is_finished {
-      @trays.count(tray => tray.was_picked_by(taster) and tray.pick == tray.order.odd_cup)
-    } else {
-      none
-    },
+    picks: picks_by(@trays, taster),
+    correct: if is_finished { correct_by(@trays, taster) } else { none },
   })
+
+  prove if is_finished { tallies.sum(tally => tally.picks) == @plan.trays } by {
+    picks_add_up(@tasters.keys(), @trays)
+    prove tallies.sum(tally => tally.picks)
+      == @tasters.keys().sum(person => picks_by(@trays, person))
+  }
+
+  prove if is_finished {
+    tallies.sum(tally => tally.correct else 0)
+      == @trays.count(tray => tray.pick == tray.order.odd_cup)
+  } by {
+    picks_add_up(@tasters.keys(), @trays)
+    prove tallies.sum(tally => tally.correct else 0)
+      == @tasters.keys().sum(person => correct_by(@trays, person))
+  }
+
+  prove if is_finished {
+    tallies.count(tally => tally.picks > 0) == Set.of(@trays.filter_map(tray => tray.taster)).size
+  } by {
+    pickers_add_up(@tasters.keys(), @trays)
+    prove tallies.count(tally => tally.picks > 0)
+      == @tasters.keys().count(person => picks_by(@trays, person) > 0)
+  }
+
+  tallies
+}
+
+fn picks_by(trays: [Tray], person: Str) -> Size { trays.count(tray => tray.was_picked_by(person)) }
+
+fn correct_by(trays: [Tray], person: Str) -> Size {
+  trays.count(tray => tray.was_picked_by(person) and tray.pick == tray.order.odd_cup)
+}
+
+// Each pick is one person's, so counting them person by person counts each once.
+proof fn picks_add_up(people: [Text], trays: [Tray]) {
+  require people.all_distinct(person => person) and trays.size <= 500
+  require every tray in trays {
+    tray.stage is :tasted and tray.taster is some(taster) and people.has(taster)
+  }
+
+  claim people.sum(person => picks_by(trays, person)) == trays.size
+  claim people.sum(person => correct_by(trays, person))
+    == trays.count(tray => tray.pick == tray.order.odd_cup)
+
+  if trays.size > 0 { picks_add_up(people, trays[..trays.size - 1]) }
+}
+
+// The people who have a pick are those whom the trays name, and neither list has anyone twice.
+proof fn pickers_add_up(people: [Text], trays: [Tray]) {
+  require people.all_distinct(person => person) and trays.size <= 500
+  require every tray in trays {
+    tray.stage is :tasted and tray.taster is some(taster) and people.has(taster)
+  }
+
+  claim people.count(person => picks_by(trays, person) > 0)
+    == Set.of(trays.filter_map(tray => tray.taster)).size
+
+  pickers = people.filter(person => picks_by(trays, person) > 0)
+  named = Set.of(trays.filter_map(tray => tray.taster)).keys()
+  prove every person in pickers { trays.filter_map(tray => tray.taster).has(person) }
+  prove every person in named {
+    any tray in trays { tray.was_picked_by(person) }
+  }
+
+  pigeonhole(pickers, person => person, named)
+  pigeonhole(named, person => person, pickers)
 }
 
 // ## Coffee

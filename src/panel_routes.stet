@@ -23,10 +23,32 @@ fn show(caller: SignedIn<Text>, request: Request, id: Str) -> PanelReply {
   database.read(request, state => answer_show(state, caller.id, id))
 }
 
+// Put any new logic here, where these claims and privacy.stet's proof cover it.
 pub fn answer_show(state: State, member_id: Str, id: Str) -> PanelReply {
+  claim succeeds == (state.duties_of(member_id).size > 0 and state.comparisons.row(id) is not none)
+
+  // Only a buyer is sent someone else's row.
+  claim if succeeds and not state.is_buyer(member_id) {
+    result.panel.size <= 1 and every row in result.panel { row.taster == state.name_of(member_id) }
+  }
+
+  // A buyer's panel agrees with the verdict.
+  claim if succeeds
+      and state.is_buyer(member_id)
+      and state.comparisons.row(id) is some(shown)
+      and shown.verdict() is some(found) {
+    result.panel.sum(row => row.picks) == shown.plan.trays
+      and result.panel.sum(row => row.correct else 0) == found.difference.correct
+      and result.panel.count(row => row.picks > 0) == found.tasters
+  }
+
   access.require_duty(state, member_id, Duty.all)
   shown = error.found(state.comparisons.get(id))
-  rows = access.listed_tallies(state, member_id, shown).map(tally => reply_for(state, tally))
+  tallies = access.listed_tallies(state, member_id, shown)
+  rows = tallies.map(tally => reply_for(state, tally))
+  prove rows.sum(row => row.picks) == tallies.sum(tally => tally.picks)
+  prove rows.sum(row => row.correct else 0) == tallies.sum(tally => tally.correct else 0)
+  prove rows.count(row => row.picks > 0) == tallies.count(tally => tally.picks > 0)
 
   // The best come first. Without scores, all tie on that, so the order can't give a score away.
   PanelReply { panel: rows.sorted_by(row => (-(row.correct else 0), row.picks, row.taster[..])) }
