@@ -6,6 +6,7 @@
 import ./changes
 import ./comparison { Comparison, outcome }
 import ./comparison_routes
+import ./panel_routes
 import ./state { State }
 import ./tray_routes
 
@@ -52,6 +53,25 @@ pub fn tray_replies_hide_keys(
   other_list = outcome(() => tray_routes.answer_list(state, member_id, id))
   other_tray = outcome(() => tray_routes.changed_tray(state, member_id, id, number))
   proof_only(identical(list, other_list) and identical(tray, other_tray))
+}
+
+// Neither a panel's rows nor their order tell anyone anything, even once it's been canceled.
+pub fn panel_reply_hides_keys(
+  edit state: State,
+  member_id: Str,
+  id: Str,
+  row: Comparison,
+  other: Comparison,
+) -> ProofOnly<Bool> fails nothing {
+  proved require row.status() is not :finished and row.differs_only_in_keys(other)
+  claim result
+
+  proof comparison.panel_hides_keys(row, other)
+  state.comparisons.put(id, row)
+  reply = outcome(() => panel_routes.answer_show(state, member_id, id))
+  state.comparisons.put(id, other)
+  other_reply = outcome(() => panel_routes.answer_show(state, member_id, id))
+  proof_only(identical(reply, other_reply))
 }
 
 // Saving a step that leaves the comparison open is refused alike, and leaves the same stock and

@@ -7,7 +7,7 @@ pub spec fn Comparison.differs_only_in_keys(self, other: Comparison) -> Bool {
   @plan == other.plan
     and @is_canceled == other.is_canceled
     and @preparers == other.preparers
-    and @tasters == other.tasters
+    and identical(@tasters, other.tasters)
     and @replaced.size == other.replaced.size
     and are_alike(@trays, other.trays)
 }
@@ -55,12 +55,26 @@ proof fn stages_hide_keys(first: [Tray], second: [Tray]) {
 proof fn shares_hide_keys(first: [Tray], second: [Tray], person: Str) {
   require are_alike(first, second) and first.size <= 500
   claim given_to(first, person) == given_to(second, person)
+  claim picks_by(first, person) == picks_by(second, person)
 }
 
 pub proof fn trays_hide_keys(first: Comparison, second: Comparison, person: Str) {
   require first.differs_only_in_keys(second) and first.status() is not :finished
   require not first.has_prepared(person)
   claim first.trays_for(person) == second.trays_for(person)
+}
+
+pub proof fn panel_hides_keys(first: Comparison, second: Comparison) {
+  require first.differs_only_in_keys(second) and first.status() is not :finished
+  claim first.panel() == second.panel()
+
+  progress_hides_keys(first, second)
+  prove every person in first.tasters.keys() {
+    given_to(first.trays, person) == given_to(second.trays, person)
+      and picks_by(first.trays, person) == picks_by(second.trays, person)
+  } by {
+    shares_hide_keys(first.trays, second.trays, person)
+  }
 }
 
 // ## Steps
@@ -89,7 +103,7 @@ pub fn preparing_hides_keys(
   ending = outcome(() => first.claim_to_prepare(person, luck))
   other_ending = outcome(() => second.claim_to_prepare(person, other_luck))
   prove ending == other_ending
-  prove first.preparers == second.preparers and first.tasters == second.tasters
+  prove first.preparers == second.preparers and identical(first.tasters, second.tasters)
   prove first.replaced.size == second.replaced.size and first.trays.size == second.trays.size
   prove are_alike(first.trays, second.trays)
   proof_only(ending == other_ending and first.differs_only_in_keys(second))
