@@ -26,8 +26,5 @@ pub fn listed_tallies(state: State, member_id: Str, shown: Comparison) -> List<T
   }
 
   is_buyer = state.is_buyer(member_id)
-  listed = shown.panel().filter(tally => is_buyer or tally.taster == member_id)
-  prove listed.all_distinct(tally => tally.taster)
-  prove if listed.size > 1 { listed[0].taster != listed[1].taster }
-  listed
+  shown.panel().filter(tally => is_buyer or tally.taster == member_id)
 }

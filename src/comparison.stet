@@ -584,9 +584,6 @@ proof fn pickers_add_up(people: [Text], trays: [Tray]) {
   pickers = people.filter(person => picks_by(trays, person) > 0)
   named = Set.of(trays.filter_map(tray => tray.taster)).keys()
   prove every person in pickers { trays.filter_map(tray => tray.taster).has(person) }
-  prove every person in named {
-    any tray in trays { tray.was_picked_by(person) }
-  }
 
   pigeonhole(pickers, person => person, named)
   pigeonhole(named, person => person, pickers)

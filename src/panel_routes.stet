@@ -46,6 +46,8 @@ pub fn answer_show(state: State, member_id: Str, id: Str) -> PanelReply {
   shown = error.found(state.comparisons.get(id))
   tallies = access.listed_tallies(state, member_id, shown)
   rows = tallies.map(tally => reply_for(state, tally))
+
+  // The rows have the tallies' counts.
   prove rows.sum(row => row.picks) == tallies.sum(tally => tally.picks)
   prove rows.sum(row => row.correct else 0) == tallies.sum(tally => tally.correct else 0)
   prove rows.count(row => row.picks > 0) == tallies.count(tally => tally.picks > 0)

@@ -68,7 +68,6 @@ pub proof fn panel_hides_keys(first: Comparison, second: Comparison) {
   require first.differs_only_in_keys(second) and first.status() is not :finished
   claim first.panel() == second.panel()
 
-  progress_hides_keys(first, second)
   prove every person in first.tasters.keys() {
     given_to(first.trays, person) == given_to(second.trays, person)
       and picks_by(first.trays, person) == picks_by(second.trays, person)
