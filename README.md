@@ -43,6 +43,20 @@ That verdict's `finding` is `different` or `no_difference_found`. Of `all_ways` 
 `ways_as_good` get at least as many `correct`. A difference is found when that share, the `p_value`,
 is no more than the plan's `significance`. `tasters` is how many people made the picks.
 
+## How each taster did
+```sh
+curl -s "127.0.0.1:8080$it/panel" -H "Authorization: Bearer $ana"
+# {"panel":[{"taster":"tito","trays_given":6,"picks":6,"correct":6}]}
+```
+
+The panel has a row for everyone who has claimed a tray to taste. A buyer gets every row, and anyone
+else just their own. `trays_given` is counted as for `trays_per_taster`, so it includes a tray in hand
+and any that were discarded or remade. The best come first: most `correct`, then fewest `picks`, then
+by name, in Unicode code points.
+
+**Rows have `correct` only once the comparison has finished,** since a running score would give away
+keys, and the verdict. While it's open, or if it's canceled, they're sorted just by picks and name.
+
 ## Planning for a match
 Finding no difference doesn't show that the coffees are alike. For that, a plan needs a `tolerance`:
 the share of tasters really telling them apart at which a lot no longer matches. Its `miss_risk`, 0.1
@@ -92,6 +106,7 @@ lot that's retried often enough passes by luck, look at its history, `GET /compa
 | `POST /comparisons/:id/trays/:number/pick` | its taster | `code` of the odd cup |
 | `POST /comparisons/:id/trays/:number/discard` | its holder, buyer | Gives up on a tray, which is then made again |
 | `GET /comparisons/:id/trays` | any duty | A buyer gets all of them, and others their own |
+| `GET /comparisons/:id/panel` | any duty | Each taster's `trays_given` and `picks`, and `correct` once it has finished. A buyer gets every row, and others their own |
 | `GET /healthz` | anyone | Whether it's up |
 
 The lists of people, coffees and comparisons take `?limit=`, and `?from=` with the last page's `next`.
@@ -124,6 +139,13 @@ an `Idempotency-Key` header.
   it has set aside, and each tray that's claimed adds its cups to what will be charged.
 - A session takes a tray exactly when it isn't holding one, and has had under six or an hour's rest.
 
+**Of the panel's reply** (src/panel_routes.stet):
+- It's given exactly when the caller has a duty and the comparison exists.
+- A buyer's panel of a finished comparison agrees with its verdict. The `picks` add up to the planned
+  trays, `correct` adds up to the verdict's, and the rows with a pick are as many as its `tasters`.
+- Anyone who isn't a buyer gets at most one row, and it's in their own name. That each row has its own
+  taster's counts is only tested.
+
 **Of what every route saves,** including any that's added later (src/state.stet):
 - Only the admin gives out duties, and only a buyer stocks, plans or cancels.
 - A tray is claimed, made ready or picked only in the caller's own name, and under the right duty.
@@ -146,6 +168,7 @@ their place:
 - Saving a step that leaves it open is refused alike, and leaves the same stock and sessions.
 - `GET /comparisons/:id` replies or refuses alike. So does `GET /comparisons/:id/trays`, and the
   tray that a step sends back is the same, for anyone who hasn't prepared in it.
+- `GET /comparisons/:id/panel` replies or refuses alike, for everyone, and still does after a cancel.
 
 Those are separate proofs. That the routes that write just join them up is only tested, and so are
 the other routes, such as the list of comparisons. The test plays one scene on two servers with
@@ -160,8 +183,9 @@ read passes the right person and checks their duty; that replies have the right 
 a tray down frees its taster; that a plan with too few trays is refused; that tray numbers never
 repeat; that each tray gets fair luck of its own, and its codes say nothing of its order; the
 rounded `p_value`s; which finding a verdict has when it isn't a match; its `tasters`; the advice's
-grams and tasters; the order of refusals; a delivery's history; that data from before tolerances
-opens; and what happens in races, crashes and retries.
+grams and tasters; the order of refusals; a delivery's history; the order of a panel's rows, their
+`trays_given`, and that a taster gets theirs; that data from before tolerances opens; and what happens
+in races, crashes and retries.
 
 ## Where the secrecy stops
 Trays 1 to 6, 7 to 12 and so on each have all six orders, and a taster sees the numbers. So someone
