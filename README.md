@@ -114,78 +114,94 @@ A refusal looks like `{"error": "needs_rest", "message": "…"}`. To retry a wri
 an `Idempotency-Key` header.
 
 ## What's proved
-**Of the code that keeps a comparison, a coffee or a session,** for every input:
+A tray's *key*, or order, is which coffee is in each of its cups. A *session* is the trays that a
+taster takes between rests. Each proof holds for every input, but none rules out a server error.
+
+**Trays, coffee and sessions:**
 - No account both prepares and tastes in one comparison, so none tastes a tray that it prepared.
-- Nobody is given the remake of a tray that they've held to taste, however often it's remade.
+- Nobody is given the remake of a tray that they've held to taste, however often it's remade. The
+  exception is a remake from an early release, which didn't record who had held the tray.
 - Nobody is given more of a comparison's trays than its `trays_per_taster`. Each tray that they claim
   counts, and no discard, remake or other change lowers that count.
-- Until a comparison has finished, its view of the trays gives a key only to that tray's preparer,
-  and a pick only to its taster. A preparer's view has the key that the pick is judged against.
+- Until a comparison has finished, only a tray's preparer is given its key, and only its taster is
+  given its pick. The preparer's key is the one that the pick is judged against.
 - A tray has two cups alike and one different. The six orders are used equally often, give or take
   one, after every claim. A discarded tray and its remake count as one.
-- A comparison takes a claim, a ready tray, a pick, a discard or a cancel exactly when it's valid.
-- There's a verdict exactly when all the planned trays have been tasted, and the comparison wasn't
-  canceled.
-- The verdict counts the picks that left two cups alike, and finds a difference exactly when the
-  binomial chance of doing that well is within the significance. The function that works out its two
-  counts is exact. That they reach the reply unchanged is only tested.
-- A comparison's reply says `match` exactly when all the planned trays are tasted, no difference is
-  found, and the score is within the plan's tolerance. The functions that work out `similarity`'s two
-  counts, `different_from` and `within_up_to` are exact. That those reach a reply is only tested.
-- The search for advice finds the fewest trays, if there are any up to 500, at which both tests can
-  be met and every score meets one. A plan with those trays, and the same significance, tolerance and
-  miss risk, passes both checks for too few trays, and never ends `inconclusive`.
+- A comparison accepts a claim, a ready tray, a pick, a discard or a cancel exactly when its rules
+  allow that step. A lack of duty, coffee or rest can still refuse it.
 - A coffee's grams set aside and used never exceed what came in. A comparison never pours more than
   it has set aside, and each tray that's claimed adds its cups to what will be charged.
-- A session takes a tray exactly when it isn't holding one, and has had under six or an hour's rest.
+- A session takes a tray exactly when its taster holds none, and has either had fewer than six or
+  rested for an hour.
 
-**Of the panel's reply** (src/panel_routes.stet):
-- It's given exactly when the caller has a duty and the comparison exists.
+**Verdicts and advice:**
+- There's a verdict exactly when all the planned trays have been tasted, and the comparison wasn't
+  canceled.
+- The score is the number of picks that found the odd cup. It counts as a difference exactly when the
+  chance of guessing that well is within the significance.
+- A comparison's reply says `match` exactly when all the planned trays are tasted, no difference is
+  found, and the score is within the plan's tolerance. **Which of the other four findings it says,
+  such as `different` or `no_difference_found`, is only tested.**
+- `ways_as_good`, `ways_as_poor`, both `all_ways`, `different_from` and `within_up_to` are worked out
+  exactly.
+- Advice finds the fewest trays, if there are any up to 500, at which some score finds a difference,
+  some score is within tolerance, and no score is inconclusive. A plan with those trays, and the same
+  significance, tolerance and miss risk, isn't `too_few_trays` and never ends `inconclusive`.
+
+Apart from whether a reply has a verdict and says `match`, those two lists are about what the service
+works out. **That it reaches the reply unchanged is only tested.** That includes what a preparer is
+told to pour in each cup, a verdict's numbers and the advice.
+
+**The panel's reply** (src/panel_routes.stet):
+- It's refused exactly when the caller has no duty or the comparison doesn't exist.
 - A buyer's panel of a finished comparison agrees with its verdict. The `picks` add up to the planned
-  trays, `correct` adds up to the verdict's, and the rows with a pick are as many as its `tasters`.
+  trays, `correct` adds up to the score, and the rows with a pick are as many as the verdict's tasters.
 - Anyone who isn't a buyer gets at most one row, and it's in their own name. That each row has its own
   taster's counts is only tested.
 
-**Of what every route saves,** including any that's added later (src/state.stet):
+**What every route saves,** including any route that's added later (src/state.stet):
 - Only the admin gives out duties, and only a buyer stocks, plans or cancels.
 - A tray is claimed, made ready or picked only in the caller's own name, and under the right duty.
   Only its holder or a buyer discards it.
-- No comparison is removed. Its plan, its orders and its tasted trays never change, and a closed one
-  doesn't change at all.
+- No comparison is removed. Its plan, its orders and its tasted trays never change, and a finished or
+  canceled one doesn't change at all.
 - Each coffee's grams set aside and used move by just as much as its comparisons' do.
-- A tray that a taster takes is saved as being tasted, before it can be picked or discarded.
-- A tray that's being tasted is in its taster's session, and stays there until it's put down. This
-  proof starts from an empty store, so data from an earlier release is taken to agree with it.
-- Each tray that a session takes adds to its count. The count falls only after an hour with no tray
-  in hand, and that hour can't be backdated. So nobody takes seven trays without such an hour.
+- Each tray that a taster claims counts toward their session, and they hold it until it's picked,
+  discarded or canceled. Data from an earlier release is assumed to follow this already.
+- A session's count falls only after an hour with no tray in hand, and that hour can't be backdated.
+  So nobody takes seven trays without such an hour.
 
 These are also checked as each change is saved. Their proofs take the store library at its word, and
 the hour is by the server's clock.
 
-**Of the keys of an open comparison** (src/secrecy.stet and src/privacy.stet), with any other keys in
-their place:
-- Each step is taken or refused alike, and changes everything but the keys alike.
-- Saving a step that leaves it open is refused alike, and leaves the same stock and sessions.
-- `GET /comparisons/:id` replies or refuses alike. So does `GET /comparisons/:id/trays`, and the
-  tray that a step sends back is the same, for anyone who hasn't prepared in it.
-- `GET /comparisons/:id/panel` replies or refuses alike, for everyone, and still does after a cancel.
+**An open comparison gives nothing away** (src/secrecy.stet and src/privacy.stet). These would be just
+the same if its trays had other keys:
+- Whether a step is accepted, why it's refused, and all that it changes apart from the keys.
+- The stock and the sessions, after any step that leaves the comparison open.
+- The reply to `GET /comparisons/:id`.
+- The reply to `GET /comparisons/:id/trays`, and the tray that a step sends back, for anyone who hasn't
+  prepared in that comparison.
+- The reply to `GET /comparisons/:id/panel`, for everyone, and even after a cancel.
 
-Those are separate proofs. That the routes that write just join them up is only tested, and so are
-the other routes, such as the list of comparisons. The test plays one scene on two servers with
-different keys, and compares all that a buyer and two tasters are sent. Nothing covers how long a
-reply takes.
+A route that writes takes a step, saves it and replies. Each part is proved, but that the route adds no
+leak of its own is only tested, and so are the other routes, such as the list of comparisons. The test
+plays one scene on two servers with different keys, and compares all that a buyer and two tasters are
+sent. Nothing covers how long a reply takes.
 
 ## What's checked at run time, or only tested
 A tray's three codes are checked to be different as they're drawn.
 
-The rest is only tested: that a route accepts a valid request, and saves what was asked for; that a
-read passes the right person and checks their duty; that replies have the right fields; that putting
-a tray down frees its taster; that a plan with too few trays is refused; that tray numbers never
-repeat; that each tray gets fair luck of its own, and its codes say nothing of its order; the
-rounded `p_value`s; which finding a verdict has when it isn't a match; its `tasters`; the advice's
-grams and tasters; the order of refusals; a delivery's history; the order of a panel's rows, their
-`trays_given`, and that a taster gets theirs; that data from before tolerances opens; and what happens
-in races, crashes and retries.
+The rest is only tested:
+- That a route accepts a valid request, and works on and saves what was asked for. That a read passes
+  the right person and checks their duty, and that replies have the right fields.
+- That putting a tray down frees its taster, and that tray numbers never repeat.
+- That each tray gets fair luck of its own, and its codes say nothing of its order.
+- That a plan with too few trays is refused, and the order of refusals.
+- The rounded `p_value`s, a verdict's `tasters`, and the advice's grams and tasters.
+- A delivery's history.
+- The order of a panel's rows, their `trays_given`, that a taster gets their row, and that it stays
+  once they've lost the duty.
+- That data from before tolerances opens, and what happens in races, crashes and retries.
 
 ## Where the secrecy stops
 Trays 1 to 6, 7 to 12 and so on each have all six orders, and a taster sees the numbers. So someone
