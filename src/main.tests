@@ -683,6 +683,41 @@ test "a buyer can discard an abandoned tray, which still counts for its taster" 
   })
 }
 
+test "a taster can't skip a guess by discarding their tray" with scenarios {
+  with_server(() => {
+    Lab { ana, pia, tito, path, .. } = open_lab(3)
+    uma = hire("uma", ["taster"])
+    for _ in 0..3 { _ = set_out(pia, path) }
+    tray = tito.post("{path}/taste", "")
+    expect refusal(tito.post("{path}/trays/1/discard", "")) == "403 must_pick"
+    expect tito.get("/me").int_at("holding.number") == 1
+    expect ana.get(path).int_at("progress.discarded") == 0
+    expect refusal(uma.post("{path}/trays/1/discard", "")) == "403 not_your_tray"
+
+    expect pick(tito, path, tray, tray.int_at("cups.0.code")).status() == 200
+    expect refusal(tito.post("{path}/trays/1/discard", "")) == "409 wrong_stage"
+    expect pia.post("{path}/trays/2/discard", "").text_at("stage") == "discarded"
+  })
+}
+
+test "a buyer can discard any taster's tray but their own" with scenarios {
+  with_server(() => {
+    Lab { ana, pia, tito, path, .. } = open_lab(3)
+    id = ana.get("/me").text_at("id")
+    set_duties(id, ["buyer", "taster"])
+    for _ in 0..2 { _ = set_out(pia, path) }
+    expect ana.post("{path}/taste", "").int_at("number") == 1
+    expect refusal(ana.post("{path}/trays/1/discard", "")) == "403 must_pick"
+    set_duties(id, ["buyer"])
+    expect refusal(ana.post("{path}/trays/1/discard", "")) == "403 must_pick"
+
+    expect tito.post("{path}/taste", "").int_at("number") == 2
+    expect ana.post("{path}/trays/2/discard", "").text_at("stage") == "discarded"
+    expect hire("bea", ["buyer"]).post("{path}/trays/1/discard", "").text_at("stage") == "discarded"
+    expect refusal(ana.post("{path}/trays/1/discard", "")) == "409 wrong_stage"
+  })
+}
+
 test "a remake never goes to someone who held a tray that it replaces" with scenarios {
   with_server(() => {
     Lab { ana, pia, tito, path, .. } = open_lab(3)
