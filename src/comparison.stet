@@ -208,6 +208,15 @@ fn Tray.is_work_of(self, actor: Actor) -> Bool {
   }
 }
 
+// Whether a tray that was last in this taster's hands has been discarded since `earlier`.
+pub fn Comparison.has_discarded_tray_of(self, taster: Str, earlier: Comparison) -> Bool {
+  any at, tray in @trays {
+    tray.stage is :discarded
+      and tray.taster == some(taster)
+      and not (at < earlier.trays.size and earlier.trays[at] == tray)
+  }
+}
+
 // ## Preparing
 
 // Gives the preparer a tray to set out, and returns its number.

@@ -160,6 +160,16 @@ pub State is saved_state.Stored {
       tx.keeps_rule("a tray is saved in its taster's hands before it's put down", is_held_first)
     proved require kept_is_held_first
 
+    // The verdict counts on a guess from whoever is unsure.
+    no_guess_skipped = comparisons.all_changes(before.comparisons, (_, was, now) => {
+      now is not some(later)
+        or not later.has_discarded_tray_of(tx.user_id, was else Comparison(later.plan))
+    })
+
+    kept_no_guess_skipped =
+      tx.keeps_rule("nobody discards a tray that they hold to taste", no_guess_skipped)
+    proved require kept_no_guess_skipped
+
     // The two guarded rules are proved from a fact that every change keeps true.
     if not tx.skips_proof {
       proved require if before.sessions_match_trays() { after.sessions_match_trays() }

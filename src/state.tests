@@ -176,6 +176,17 @@ test "people work only on their own trays, and only in their duties" {
   expect broken == if is_allowed { "" } else { rule }
 }
 
+test "nobody discards a tray that they hold to taste" {
+  (caller, broken) = each(("tito", "nobody discards a tray that they hold to taste"), ("ana", ""))
+  var before = tasting()
+  before.people.put("tito", Person { name: "tito", duties: [each(Duty.all)] })
+  expect broken_rule(before, caller, state => {
+    changes.change_comparison(edit state, "first", noon, row => {
+      row.discard("ana", is_buyer: true, 1)
+    })
+  }) == broken
+}
+
 // Tito has had his six trays. The session's rules only see trays that are in hand when a change is
 // saved, so a route that took one and put it down at once would give him a seventh.
 test "a tray can't be taken and put down in one change" {
