@@ -31,6 +31,7 @@
     planned trays, `correct` adds up to the verdict's, and the rows with a pick are as many as its
     `tasters`.
 13. Only a buyer is sent someone else's row of a panel.
+14. Nobody discards a tray that they hold to taste, even if they're a buyer.
 
 ## Other rules
 - A plan is refused if even a perfect score couldn't reach its significance, as with two trays at
@@ -48,7 +49,8 @@
   since a running total would give keys away. What wasn't poured then goes back to `grams_left`.
 - A tray's coffee counts as poured once a preparer claims it, even if it's discarded.
 - A tray's holder is its preparer until a taster claims it. Claims don't expire, so a buyer discards
-  an abandoned tray. A tasted tray can't be discarded.
+  an abandoned tray. If its taster is a buyer, that takes another one. A tasted tray can't be
+  discarded.
 - Remakes are unlimited, and no buyer has to agree to one.
 - A remake comes after all the other trays have been claimed. It has the same order, new codes and a
   new number, and takes the discarded tray's place in the list. Claiming it sets aside two more cups of

@@ -43,6 +43,10 @@ That verdict's `finding` is `different` or `no_difference_found`. Of `all_ways` 
 `ways_as_good` get at least as many `correct`. A difference is found when that share, the `p_value`,
 is no more than the plan's `significance`. `tasters` is how many people made the picks.
 
+**A taster who's unsure has to guess.** They can't discard their tray, even if they're a buyer. Another
+buyer can, as after a spill. **Buyers, don't discard a tray for a taster who's merely unsure.** With
+the guesses left out, a good lot looks different.
+
 ## How each taster did
 ```sh
 curl -s "127.0.0.1:8080$it/panel" -H "Authorization: Bearer $ana"
@@ -104,7 +108,7 @@ lot that's retried often enough passes by luck, look at its history, `GET /compa
 | `POST /comparisons/:id/trays/:number/ready` | its preparer | Offers it to the tasters |
 | `POST /comparisons/:id/taste` | taster | Claims a tray that's ready, but no remake of their own and none beyond `trays_per_taster`, and gives its codes |
 | `POST /comparisons/:id/trays/:number/pick` | its taster | `code` of the odd cup |
-| `POST /comparisons/:id/trays/:number/discard` | its holder, buyer | Gives up on a tray, which is then made again |
+| `POST /comparisons/:id/trays/:number/discard` | its preparer until it's claimed to taste, buyer | Gives up on a tray, which is then made again. Whoever holds it to taste gets `must_pick` |
 | `GET /comparisons/:id/trays` | any duty | A buyer gets all of them, and others their own |
 | `GET /comparisons/:id/panel` | any duty | Each taster's `trays_given` and `picks`, and `correct` once it has finished. A buyer gets every row, and others their own |
 | `GET /healthz` | anyone | Whether it's up |
@@ -162,7 +166,7 @@ told to pour in each cup, a verdict's numbers and the advice.
 **What every route saves,** including any route that's added later (src/state.stet):
 - Only the admin gives out duties, and only a buyer stocks, plans or cancels.
 - A tray is claimed, made ready or picked only in the caller's own name, and under the right duty.
-  Only its holder or a buyer discards it.
+  Only a buyer or the preparer who still holds it discards it, and never whoever holds it to taste.
 - No comparison is removed. Its plan, its orders and its tasted trays never change, and a finished or
   canceled one doesn't change at all.
 - Each coffee's grams set aside and used move by just as much as its comparisons' do.

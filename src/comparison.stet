@@ -142,6 +142,7 @@ pub type Refusal =
   | nothing_to_taste
   | no_such_tray
   | not_your_tray
+  | must_pick
   | wrong_stage
   | no_such_cup
 
@@ -281,13 +282,15 @@ pub fn Comparison.mark_ready(edit self, preparer: Str, number: Int) {
   @trays[at].stage = :ready
 }
 
-// Gives up on a tray that was spilled or abandoned, so that it can be made again. Whoever has it
-// may do that, and so may a buyer.
+// Gives up on a tray that was spilled or abandoned, so that it can be made again. Its preparer may
+// do that until a taster has it, and so may a buyer. Its taster never may, since that would let
+// them skip a guess.
 pub fn Comparison.discard(edit self, person: Str, is_buyer: Bool, number: Int) {
   claim succeeds
     == ((old self).open_tray(number) is some(tray)
       and tray.stage is :preparing | :ready | :tasting
-      and (is_buyer or (tray.taster else tray.preparer) == person))
+      and tray.taster != some(person)
+      and (is_buyer or (tray.taster is none and tray.preparer == person)))
   claim if succeeds {
     any tray in @trays { tray.number == number and tray.stage is :discarded }
   }
@@ -296,6 +299,7 @@ pub fn Comparison.discard(edit self, person: Str, is_buyer: Bool, number: Int) {
   holder = @trays[at].taster else @trays[at].preparer
   if not is_buyer and holder != person { fail Refusal.not_your_tray }
   if @trays[at].stage is :tasted | :discarded { fail Refusal.wrong_stage }
+  if @trays[at].taster == some(person) { fail Refusal.must_pick }
   @trays[at].stage = :discarded
 }
 

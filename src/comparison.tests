@@ -95,7 +95,7 @@ test "a later comparison can't forget who held a tray" {
   held.mark_ready("pia", held.claim_to_prepare("pia", luck_of(0)))
   number = held.claim_to_taste("tito")
   var discarded = copy held
-  discarded.discard("tito", is_buyer: false, number)
+  discarded.discard("ana", is_buyer: true, number)
   var remade = copy discarded
   _ = remade.claim_to_prepare("pia", luck_of(0))
   expect discarded.follows(held) and remade.follows(discarded)
@@ -110,7 +110,8 @@ type Step = prepare | ready | taste | pick | discard
 
 const people: List<Text> = ["pia", "pedro", "tito", "tere"]
 
-// Tries a step on the first tray that the person could take it with, and says how that ended.
+// Tries a step on the first tray that the person could take it with, and says how that ended. A
+// taster has a buyer do their discard.
 fn Comparison.try_step(edit self, step: Step, person: Str, choice: Int) -> Refusal? {
   stage: Stage = if step is :ready { :preparing } else { :tasting }
   number = @trays.first_where(
@@ -122,7 +123,9 @@ fn Comparison.try_step(edit self, step: Step, person: Str, choice: Int) -> Refus
       :ready => @mark_ready(person, number)
       :taste => _ = @claim_to_taste(person)
       :pick => @pick(person, number, 202)
-      :discard => @discard(person, is_buyer: false, number)
+      :discard => @discard(person, is_buyer: false, number) catch :must_pick {
+        @discard("ana", is_buyer: true, number)
+      }
     }
   } catch reason {
     return reason

@@ -724,7 +724,7 @@ test "a remake never goes to someone who held a tray that it replaces" with scen
     (tere, tomas) = (hire("tere", ["taster"]), hire("tomas", ["taster"]))
     for _ in 0..3 { _ = set_out(pia, path) }
     expect tito.post("{path}/taste", "").int_at("number") == 1
-    expect tito.post("{path}/trays/1/discard", "").status() == 200
+    expect ana.post("{path}/trays/1/discard", "").status() == 200
     expect set_out(pia, path).int_at("number") == 4
 
     // The remake is first in the list, but Tito is given the other two.
@@ -787,14 +787,14 @@ test "`had_your_share` comes before the other reasons to have no tray" with scen
   with_server(() => {
     var lab = open_lab(3)
     _ = lab.replan(`"trays":7,"trays_per_taster":6`)
-    Lab { pia, tito, path, .. } = lab
+    Lab { ana, pia, tito, path, .. } = lab
     for _ in 0..7 { _ = set_out(pia, path) }
     for _ in 0..5 { guess(tito, path) }
 
     // With no limit, these would be already_tasting, needs_rest, nothing_to_taste and held_before.
     expect tito.post("{path}/taste", "").int_at("number") == 6
     expect refusal(tito.post("{path}/taste", "")) == "403 had_your_share"
-    expect tito.post("{path}/trays/6/discard", "").status() == 200
+    expect ana.post("{path}/trays/6/discard", "").status() == 200
     expect refusal(tito.post("{path}/taste", "")) == "403 had_your_share"
     guess(hire("uma", ["taster"]), path)
     expect refusal(tito.post("{path}/taste", "")) == "403 had_your_share"
@@ -803,7 +803,8 @@ test "`had_your_share` comes before the other reasons to have no tray" with scen
   })
 }
 
-test "tasters who claim and discard at once get just their share" with scenarios {
+test "tasters who claim at once get just their share, though their trays are discarded"
+    with scenarios {
   with_server(() => {
     var lab = open_lab(3)
     _ = lab.replan(`"trays":4,"trays_per_taster":1`)
@@ -812,7 +813,7 @@ test "tasters who claim and discard at once get just their share" with scenarios
     endings = simulate(only: [], () => tasks.map_index(4, i => {
       tray = tasters[i % 2].post("{path}/taste", "")
       if tray.status() != 200 { return refusal(tray) }
-      tasters[i % 2].post("{path}/trays/{tray.int_at("number")}/discard", "").text_at("taster")
+      lab.ana.post("{path}/trays/{tray.int_at("number")}/discard", "").text_at("taster")
     }))
 
     expect endings.sorted() == ["403 had_your_share", "403 had_your_share", "tito", "uma"]
@@ -825,7 +826,7 @@ test "a verdict's tasters are those who made its picks" with scenarios {
     uma = hire("uma", ["taster"])
     _ = set_out(lab.pia, lab.path)
     expect uma.post("{lab.path}/taste", "").status() == 200
-    expect uma.post("{lab.path}/trays/1/discard", "").status() == 200
+    expect lab.ana.post("{lab.path}/trays/1/discard", "").status() == 200
     finished = lab.finish(3)
     expect finished.int_at("verdict.tasters") == 1 and not finished.contains("trays_per_taster")
   })
@@ -910,7 +911,7 @@ test "the panel counts trays that were discarded and remade" with scenarios {
     lab.run_trays(uma, [true, false])
     _ = set_out(pia, path)
     expect uma.post("{path}/taste", "").int_at("number") == 4
-    expect uma.post("{path}/trays/4/discard", "").status() == 200
+    expect ana.post("{path}/trays/4/discard", "").status() == 200
     lab.run_trays(hire("vera", ["taster"]), [false])
     expect panel_for(ana, path) == ["uma 3 2 1", "tito 1 0 0", "vera 1 1 0"]
     expect ana.get(path).int_at("verdict.correct") == 1
@@ -1109,7 +1110,8 @@ test "no reply or refusal depends on the keys while a comparison is open" with s
     expect tito.post("{path}/taste", "").int_at("number") == 4
     expect refusal(tito.post("{path}/prepare", "")) == "403 tasted_here"
     expect refusal(tere.post("{path}/trays/4/discard", "")) == "403 not_your_tray"
-    expect tito.post("{path}/trays/4/discard", "").status() == 200
+    expect refusal(tito.post("{path}/trays/4/discard", "")) == "403 must_pick"
+    expect ana.post("{path}/trays/4/discard", "").status() == 200
     expect refusal(ana.post("{path}/trays/4/discard", "")) == "409 wrong_stage"
     for _ in 0..2 { _ = pia.post("{path}/prepare", "") }
     lab.look_around(outsiders)

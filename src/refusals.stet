@@ -30,6 +30,7 @@ pub fn of_comparison(reason: comparison.Refusal) -> error.Error {
     :no_such_cup => error.bad_request("No cup on this tray has that code.", "no_such_cup")
     :no_such_tray => error.not_found()
     :not_your_tray => error.forbidden("You aren't holding that tray.", "not_your_tray")
+    :must_pick => error.forbidden("Pick a cup, even if it's a guess.", "must_pick")
     :wrong_stage => error.conflict("That tray is past this step.", "wrong_stage")
   }
 }

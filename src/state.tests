@@ -207,7 +207,7 @@ test "a tray can't be taken and put down in one change" {
       if is_picked {
         row.pick("tito", number, 101)
       } else {
-        row.discard("tito", is_buyer: false, number)
+        row.discard("ana", is_buyer: true, number)
       }
     })
   })
