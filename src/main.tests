@@ -3,7 +3,7 @@ import json
 import tasks
 import server/access_test { Customer }
 import server/request_search
-import server/scenarios { Reply, TestClient, anonymous, as_user, kill, move_clock, start }
+import server/scenarios { Reply, TestClient, anonymous, as_user, checkpoint, kill, move_clock, run_command, start }
 import server/two_worlds
 
 const admin_settings = ["ADMIN_NAME=admin", "ADMIN_PASSWORD=admin password"]
@@ -50,6 +50,89 @@ test "nobody else gives out duties or lists people" with scenarios {
     expect ana.get("/people").status() == 403
     expect anonymous().get("/people").status() == 401
   })
+}
+
+// ## The admin
+
+fn try_password(name: Str, password: Str) -> Reply {
+  anonymous().post("/login", json.object().put("name", name).put("password", password).finish())
+}
+
+// An empty setting is one that isn't set.
+fn restart_with(name: Str, password: Str) {
+  start(["ADMIN_NAME={name}", "ADMIN_PASSWORD={password}"])
+}
+
+fn id_of(member: TestClient) -> Text { member.get("/me").text_at("id") }
+
+test "a start replaces the admin's password, or the admin" with scenarios {
+  with_server(() => {
+    first = log_in("admin")
+    id = id_of(first)
+    set_duties(id, ["buyer"])
+    start([])
+    expect first.get("/people").status() == 200
+
+    restart_with("admin", "a new password")
+    expect first.get("/me").status() == 401 and enter("/login", "admin").status() == 401
+    second = as_user("admin").with_login(try_password("admin", "a new password"))
+    expect id_of(second) == id and second.get("/people").status() == 200
+
+    restart_with("rosa", "rosa password")
+    rosa = log_in("rosa")
+    duties = "/people/{id_of(rosa)}/duties"
+    expect rosa.get("/people").status() == 200
+    expect rosa.put(duties, `{"duties":["taster"]}`).status() == 200
+    for former in [second, as_user("admin").with_login(try_password("admin", "a new password"))] {
+      expect former.get("/me").json_at("duties") == `["buyer"]`
+      expect former.get("/people").status() == 403
+      expect former.put(duties, `{"duties":[]}`).status() == 403
+    }
+  })
+}
+
+test "a start with bad settings or none changes no account, and says why" with scenarios {
+  with_server(() => {
+    (former, ana) = (log_in("admin"), hire("ana", ["buyer"]))
+    restart_with("rosalinda", "rosalinda password")
+    rosa = log_in("rosalinda")
+    for (name, password, why) in [
+      ("ana", "a new password", "ordinary member"),
+      ("ANA", "ana password", "ordinary member"),
+      ("admin", "admin password", "ordinary member"),
+      ("rosalinda", "short", "8 to 4096 characters"),
+      ("rosalinda", "iloveyou", "most common"),
+      ("rosalinda", "Rosalinda", "can't be the name"),
+      ("rosalinda", "", "isn't set"),
+      ("beto", "short", "8 to 4096 characters"),
+      ("be/to", "a new password", "name"),
+      ("", "a new password", ""),
+      ("", "", ""),
+    ] {
+      since = checkpoint()
+      restart_with(name, password)
+      warnings = since.log_lines().filter(line => line.contains("no account was changed"))
+      expect warnings.map(line => line.contains(why)) == if name == "" { [] } else { [true] }
+      expect rosa.get("/people").int_at("people.size") == 3
+      expect log_in("rosalinda").get("/people").status() == 200
+      for member in [former, ana, log_in("ana")] { expect member.get("/people").status() == 403 }
+    }
+  })
+}
+
+test "an admin who's named by an address can be given a new password" with scenarios {
+  with_server(() => {
+    for password in ["a first password", "a second password"] {
+      restart_with("rosa@example.com", password)
+      rosa = as_user("rosa").with_login(try_password("rosa@example.com", password))
+      expect rosa.get("/people").int_at("people.size") == 2
+    }
+  })
+}
+
+test "a new server doesn't start with bad settings for its admin" with scenarios {
+  settings = each("ADMIN_NAME=admin ADMIN_PASSWORD=short", "ADMIN_NAME=a/b ADMIN_PASSWORD=long-enough")
+  scenarios.run(main, autostart: false, () => { expect run_command(settings).exit_code == 2 })
 }
 
 // ## Coffees

@@ -11,16 +11,18 @@ pub data Tray is Json { number: Int, cups: List<Cup>, odd_code: Int? }
 pub data PanelRow is Json { taster: Text, trays_given: Int, picks: Int, correct: Int? }
 data Panel is Json { panel: List<PanelRow> }
 
+const usual_password = "a long password"
+
 // Starts the server, and waits until it says that it's ready.
-pub fn start() -> exec.Child {
+pub fn start(admin_name: Setting = "admin", admin_password: Setting = usual_password) -> exec.Child {
   program = settings.program("PROGRAM") else panic("PROGRAM isn't set")
   options = exec.Start {
     output: :pipe,
     error: :inherit,
     overrides: exec.any_environment(),
     settings: [
-      exec.EnvVar { name: "ADMIN_NAME", value: "admin" },
-      exec.EnvVar { name: "ADMIN_PASSWORD", value: "a long password" },
+      exec.EnvVar { name: "ADMIN_NAME", value: admin_name },
+      exec.EnvVar { name: "ADMIN_PASSWORD", value: admin_password },
     ],
   }
 
@@ -32,10 +34,10 @@ pub fn start() -> exec.Child {
 pub data Member { id: Text, api: web.Client }
 
 // Sends a name and its password to /join or /login.
-pub fn enter(door: Str, name: Str) -> Member {
+pub fn enter(door: Str, name: Str, password: Str = usual_password) -> Member {
   url = settings.url("URL") else panic("URL isn't set")
   var api = web.Client { site: web.site(url) }
-  login = json.object().put("name", name).put("password", "a long password").finish()
+  login = json.object().put("name", name).put("password", password).finish()
   joined = api.post_json<Joined>("/{door}", login)
   api.auth = web.bearer_from_secret(copy joined.token, url)
   Member { id: joined.id, api }

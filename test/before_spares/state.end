@@ -1,0 +1,3 @@
+
+987806753 6224 5 3 5928
+55

@@ -1,0 +1,44 @@
+// Starts the built server on data that has what can no longer be made, such as two admins.
+import exec
+import io
+import web
+import ./client { enter, start }
+
+// This was written by the build that saved/0006 describes. Both admin and rosa are admins. There's
+// a sample, and two deliveries named "Nariño lot 7". The older is in a comparison of three trays at
+// 10 g a cup, in which Pia has discarded two trays and remade one.
+const old_data = embed "before_spares/"
+
+fn start_on_old_data(admin_name: Setting, admin_password: Setting) -> exec.Child {
+  io.make_folders("data")
+  for name in io.list_names("data") { io.remove("data/{name}") }
+  for (name, contents) in old_data { io.save("data/{name}", contents) }
+  start(admin_name, admin_password)
+}
+
+fn stop(server: exec.Child) {
+  if exec.stop(server, :term, 10s) is not :exited(0) { panic("the server didn't stop cleanly") }
+}
+
+fn status_of(member: web.Client, path: Url) -> Int {
+  :response(response) = member.send(path, web.Request {}) else panic("no reply")
+  response.status
+}
+
+fn check_one_admin_is_left(kept: Setting, other: Str, password: Setting) {
+  server = start_on_old_data(kept, password)
+  admin = enter("login", kept, password).api
+  if status_of(admin, "/people") != 200 { panic("the named admin isn't one") }
+  if status_of(enter("login", other).api, "/people") != 403 { panic("there are two admins") }
+  stop(server)
+
+  // This has real hashes, which a scene doesn't.
+  again = start(kept, password)
+  if status_of(admin, "/people") != 200 { panic("a restart signed the admin out") }
+  stop(again)
+}
+
+fn main() {
+  check_one_admin_is_left("admin", other: "rosa", "a long password")
+  check_one_admin_is_left("rosa", other: "admin", "a new password")
+}
