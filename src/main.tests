@@ -3,7 +3,9 @@ import json
 import tasks
 import server/access_test { Customer }
 import server/request_search
-import server/scenarios { Reply, TestClient, anonymous, as_user, checkpoint, kill, move_clock, run_command, start }
+import server/scenarios {
+  Reply, TestClient, anonymous, as_user, checkpoint, kill, move_clock, run_command, start,
+}
 import server/two_worlds
 
 const admin_settings = ["ADMIN_NAME=admin", "ADMIN_PASSWORD=admin password"]
@@ -131,8 +133,80 @@ test "an admin who's named by an address can be given a new password" with scena
 }
 
 test "a new server doesn't start with bad settings for its admin" with scenarios {
-  settings = each("ADMIN_NAME=admin ADMIN_PASSWORD=short", "ADMIN_NAME=a/b ADMIN_PASSWORD=long-enough")
+  settings =
+    each("ADMIN_NAME=admin ADMIN_PASSWORD=short", "ADMIN_NAME=a/b ADMIN_PASSWORD=long-enough")
   scenarios.run(main, autostart: false, () => { expect run_command(settings).exit_code == 2 })
+}
+
+// ## Who can get in
+
+type Name = admin | rosa | ana
+type Choice = usual | other | short
+
+fn Choice.password_for(self, name: Name) -> Text {
+  match self {
+    :usual => "{name.name} password"
+    :other => "another password"
+    :short => "short"
+  }
+}
+
+type AccountStep = restart(Name, Choice) | restart_unnamed(Choice)
+type AccountSteps = List<AccountStep> where it.size <= 8
+
+data Token { owner: Name, client: TestClient, is_replaced: Bool = false }
+data AccountModel { admin: Name, passwords: Map<Name, Choice>, tokens: List<Token> = [] }
+
+fn AccountModel.replace_password(edit self, name: Name, choice: Choice) {
+  @passwords[name] = choice
+  for edit token in @tokens {
+    if token.owner == name { token.is_replaced = true }
+  }
+}
+
+fn AccountModel.take_step(edit self, step: AccountStep) {
+  match step {
+    :restart(name, choice) => {
+      restart_with(name.name, choice.password_for(name))
+      if choice is :short or (@passwords.has(name) and name != @admin) { return }
+      @admin = name
+      if @passwords.get(name) != choice { @replace_password(name, choice) }
+    }
+    :restart_unnamed(choice) => restart_with("", choice.password_for(@admin))
+  }
+}
+
+// Tries every password of every name, and every token that has ever been given out.
+fn AccountModel.check_doors(edit self) {
+  for name in Name.all {
+    for choice in Choice.all {
+      reply = try_password(name.name, choice.password_for(name))
+      expect reply.status() == if @passwords.get(name) == choice { 200 } else { 401 }
+      if reply.status() == 200 {
+        @tokens.push(Token { owner: name, client: as_user(name.name).with_login(reply) })
+      }
+    }
+  }
+
+  for token in @tokens {
+    expected = if token.is_replaced { 401 } else if token.owner == @admin { 200 } else { 403 }
+    expect token.client.get("/people").status() == expected
+  }
+}
+
+test "there's one admin, and only the latest passwords and their tokens work" (steps: AccountSteps)
+    with scenarios {
+  set_time_limit(5m)
+  with_server(() => {
+    _ = enter("/join", "ana")
+    var model = AccountModel { admin: :admin, passwords: Map() }
+    for name in [Name.admin, :ana] { model.passwords[name] = :usual }
+    model.check_doors()
+    for step in steps {
+      model.take_step(step)
+      model.check_doors()
+    }
+  })
 }
 
 // ## Coffees

@@ -14,7 +14,10 @@ data Panel is Json { panel: List<PanelRow> }
 const usual_password = "a long password"
 
 // Starts the server, and waits until it says that it's ready.
-pub fn start(admin_name: Setting = "admin", admin_password: Setting = usual_password) -> exec.Child {
+pub fn start(
+  admin_name: Setting = "admin",
+  admin_password: Setting = usual_password,
+) -> exec.Child {
   program = settings.program("PROGRAM") else panic("PROGRAM isn't set")
   options = exec.Start {
     output: :pipe,
