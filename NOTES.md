@@ -1,6 +1,10 @@
 # Notes
 
 ## Open questions
+- Is it all right that the admin has to log in again once, after the upgrade? The ticket keeps their
+  tokens if the password is the same. But a start can't read the hash that server/members keeps, so
+  it compares with one of its own, which older data doesn't have. The first start with both settings
+  therefore counts the password as changed, since guessing the other way would break rule 15.
 - The ticket asks for a panel's `correct` from planning onward, but it's left out until the comparison
   has finished. While it's open, a taster who read it after each pick would learn keys, and so rule
   orders out for the trays to come (rule 2). That goes for buyers too, since a buyer may taste, and a
@@ -32,6 +36,7 @@
     `tasters`.
 13. Only a buyer is sent someone else's row of a panel.
 14. Nobody discards a tray that they hold to taste, even if they're a buyer.
+15. A replaced password, or a token from before it was replaced, lets nobody in.
 
 ## Other rules
 - A plan is refused if even a perfect score couldn't reach its significance, as with two trays at
@@ -75,5 +80,8 @@
   hour's rest starts when the last tray is put down.
 - Once a comparison has finished, the trays that someone can list show their keys and picks. A
   canceled one never shows anyone else's.
+- A server with no accounts doesn't start if the admin's name or password is bad. No server starts if
+  it can't save a new admin or password.
+- A password has 8 to 4,096 characters, and isn't a common one or the member's own name.
 - The admin has no duties unless they give themselves some. Accounts, coffees and comparisons are never
   deleted.

@@ -10,8 +10,8 @@ tolerance, whether the delivery is a match.
     ADMIN_NAME=admin ADMIN_PASSWORD='a long password' tmp/main
 
 It listens on `HOST` (127.0.0.1) and `PORT` (8080), and keeps its data in the folder `DATA` (data).
-The first start adds the admin. Anyone may join, but can do nothing until the admin gives them
-duties. This takes one comparison from start to end:
+Anyone may join, but can do nothing until the admin gives them duties. This takes one comparison from
+start to end:
 
 ```sh
 call() { curl -s "127.0.0.1:8080$2" -H "Authorization: Bearer $1" --json "${3:-{\}}" -X "${4:-POST}"; }
@@ -46,6 +46,15 @@ is no more than the plan's `significance`. `tasters` is how many people made the
 **A taster who's unsure has to guess.** They can't discard their tray, even if they're a buyer. Another
 buyer can, as after a spill. **Buyers, don't discard a tray for a taster who's merely unsure.** With
 the guesses left out, a good lot looks different.
+
+## The admin
+After each start, `ADMIN_NAME` is the only admin, and `ADMIN_PASSWORD` is their password. A new
+password ends their old tokens. A new name makes a new account, and the earlier admin becomes an
+ordinary member who keeps their duties.
+
+No account changes if `ADMIN_NAME` isn't set. Nor does any if it's an ordinary member's name, even an
+earlier admin's, or if the password isn't acceptable. The log then says why, in a line with "no
+account was changed", so **look at the log after changing either setting.**
 
 ## How each taster did
 ```sh
@@ -205,7 +214,8 @@ The rest is only tested:
 - A delivery's history.
 - The order of a panel's rows, their `trays_given`, that a taster gets their row, and that it stays
   once they've lost the duty.
-- That data from before tolerances opens, and what happens in races, crashes and retries.
+- That a start leaves just the named admin, and that a replaced password and its tokens stop working.
+- That data from earlier releases opens, and what happens in races, crashes and retries.
 
 ## Where the secrecy stops
 Trays 1 to 6, 7 to 12 and so on each have all six orders, and a taster sees the numbers. So someone

@@ -6,5 +6,7 @@ limits src/main.stet
   may read $BACKUP_SENT
   // `including` lets an operator link a subfolder to another disk, which they name in MORE_DATA.
   may edit ($DATA or data) including $MORE_DATA
+  // Only a start says who the admin is. A route needs the admin as its caller to set a password.
+  only src/admin may use members.allowed_by_app, members.set_role
   // The rules in src/state.stet are proved for every route, and none may opt out.
   nobody may use saved_state.Tx.skip_proof

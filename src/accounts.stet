@@ -2,6 +2,7 @@
 // it has some, so a preparer can't just join again under another name and taste their own trays.
 import error
 import json { Json }
+import unicode
 import server/http { Anyone, NoLimit, Request, Response, SignedIn, Staff }
 import server/members
 import server/verbs { Verbs }
@@ -78,4 +79,9 @@ fn set_duties(caller: Staff<Text>, request: Request, id: Str, new: NewDuties) ->
     state.people.put(id, Person { name, duties })
     http.json_of(200, PersonReply { id, name, duties })
   })
+}
+
+// Joining refuses such a password, but server/members' other ways to set one don't.
+pub fn is_same_as_name(password: Str, name: Str) -> Bool {
+  unicode.name_key(password) == unicode.name_key(name)
 }

@@ -10,6 +10,7 @@ import server/http
 import server/members
 import server/saved_state
 import ./accounts
+import ./admin
 import ./advice_routes
 import ./coffee_routes
 import ./comparison_routes
@@ -41,7 +42,7 @@ fn main() {
   // Check the settings first, since opening the data may upgrade it, and that can't be undone.
   http_config.validate(host)
   with saved_state.Store = database.open() {
-    members.add_admin_from_env("ADMIN_NAME", "ADMIN_PASSWORD", database, role: admin_role)
+    admin.apply_settings()
     cores.each(config.core_count(port), _ => {
       http.serve(
         host,

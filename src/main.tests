@@ -132,6 +132,24 @@ test "an admin who's named by an address can be given a new password" with scena
   })
 }
 
+// Each run has a different fault: a crash, a power loss, a full disk or a failed sync.
+test "whatever fails as it starts, the server never runs with the admin that it replaces"
+    with scenarios {
+  (name, former_status) = each(("admin", 401), ("rosa", 403))
+  with_server(() => {
+    former = log_in("admin")
+    reply = simulate(() => {
+      restart_with(name, "a new password")
+      former.get("/people")
+    })
+
+    expect reply.end is not :status(200)
+    expect former.get("/people").status() == former_status
+    expect as_user(name).with_login(try_password(name, "a new password")).get("/people").status()
+      == 200
+  })
+}
+
 test "a new server doesn't start with bad settings for its admin" with scenarios {
   settings =
     each("ADMIN_NAME=admin ADMIN_PASSWORD=short", "ADMIN_NAME=a/b ADMIN_PASSWORD=long-enough")

@@ -30,6 +30,9 @@ pub type State {
   pub coffees: store.Table<Text, Coffee> = store.Table(),
   pub comparisons: store.Table<Text, Comparison, store.InMemory, ComparisonIndexes> = store.Table(),
   pub sessions: store.Table<Text, Session> = store.Table(),  // by member id
+
+  // Tells a start whether ADMIN_PASSWORD has changed, since server/members doesn't show its hashes.
+  pub admin_hash: Text? = none,
 }
 
 pub State is store.Tables
@@ -81,7 +84,7 @@ pub State is saved_state.Stored {
 
   fn rules(before: State, after: State, edit tx: Tx) {
     // A new table won't compile until it's listed here.
-    State { people, coffees, comparisons, sessions } = after
+    State { people, coffees, comparisons, sessions, admin_hash: _ } = after
 
     set_by_admin = people.all_changes(before.people, (_, _, _) => tx.role >= admin_role)
     kept_set_by_admin = tx.keeps_rule("only the admin gives out duties", set_by_admin)
