@@ -156,6 +156,91 @@ test "a new server doesn't start with bad settings for its admin" with scenarios
   scenarios.run(main, autostart: false, () => { expect run_command(settings).exit_code == 2 })
 }
 
+// ## Passwords
+
+fn set_password(caller: TestClient, id: Str, password: Str) -> Reply {
+  caller.put("/people/{id}/password", json.object().put("password", password).finish())
+}
+
+fn change_password(caller: TestClient, old_password: Str, password: Str) -> Reply {
+  body = json.object().put("old_password", old_password).put("password", password)
+  caller.put("/me/password", body.finish())
+}
+
+test "a preparer who forgets her password gets her own account back" with scenarios {
+  with_server(() => {
+    Lab { pia, path, .. } = open_lab(3)
+    id = id_of(pia)
+    _ = pia.post("{path}/prepare", "")
+    expect set_password(log_in("admin"), id, "a new password").body
+      == "\{\"id\":\"{id}\",\"name\":\"pia\",\"duties\":[\"preparer\",\"taster\"]}"
+    for _ in 0..2 {
+      expect pia.get("/me").status() == 401 and enter("/login", "pia").status() == 401
+      kill()
+      start([])
+    }
+
+    back = as_user("pia").with_login(try_password("pia", "a new password"))
+    expect id_of(back) == id
+    expect back.post("{path}/trays/1/ready", "").status() == 200
+    expect refusal(back.post("{path}/taste", "")) == "403 prepared_here"
+
+    newest =
+      as_user("pia").with_login(change_password(back, "a new password", "the newest password"))
+    expect back.get("/me").status() == 401 and id_of(newest) == id
+    expect try_password("pia", "a new password").status() == 401
+    expect try_password("pia", "the newest password").status() == 200
+  })
+}
+
+test "a taster keeps their tray, share and session through a new password" with scenarios {
+  with_server(() => {
+    var lab = open_lab(3)
+    _ = lab.replan(`"trays":3,"trays_per_taster":1`)
+    for _ in 0..2 { _ = set_out(lab.pia, lab.path) }
+    tray = lab.tito.post("{lab.path}/taste", "")
+    me = lab.tito.get("/me")
+    expect set_password(log_in("admin"), me.text_at("id"), "a new password").status() == 200
+    back = as_user("tito").with_login(try_password("tito", "a new password"))
+    tito =
+      as_user("tito").with_login(change_password(back, "a new password", "the newest password"))
+    expect tito.get("/me").body == me.body
+    expect pick(tito, lab.path, tray, tray.int_at("cups.0.code")).status() == 200
+    expect refusal(tito.post("{lab.path}/taste", "")) == "403 had_your_share"
+  })
+}
+
+test "a new password has to be one that joining would accept" with scenarios {
+  with_server(() => {
+    (admin, member) = (log_in("admin"), hire("ángela maría", []))
+    for password in ["short", "", "iloveyou", " ÁNGELA MARÍA", "x".repeat(4097)] {
+      login = json.object().put("name", "Ángela María").put("password", password).finish()
+      expect refusal(anonymous().post("/join", login)) == "400 bad_password"
+      expect refusal(set_password(admin, id_of(member), password)) == "400 bad_password"
+      expect refusal(change_password(member, "ángela maría password", password))
+        == "400 bad_password"
+    }
+
+    expect id_of(log_in("ángela maría")) == id_of(member)
+  })
+}
+
+test "only the admin sets someone else's password, and no route sets the admin's" with scenarios {
+  with_server(() => {
+    (admin, ana, pia) = (log_in("admin"), hire("ana", ["buyer"]), hire("pia", ["preparer"]))
+    for (caller, owner) in [(ana, pia), (ana, ana), (ana, admin), (admin, admin)] {
+      expect set_password(caller, id_of(owner), "a new password").status() == 403
+    }
+
+    expect change_password(admin, "admin password", "a new password").status() == 403
+    expect refusal(change_password(pia, "ana password", "a new password")) == "403 bad_password"
+    expect pia.put("/me/password", `{"password":"a new password"}`).status() == 400
+    expect set_password(admin, "nobody", "a new password").status() == 404
+    expect set_password(anonymous(), id_of(pia), "a new password").status() == 401
+    for member in [admin, ana, pia] { expect id_of(log_in(member.name)) == id_of(member) }
+  })
+}
+
 // ## Who can get in
 
 type Name = admin | rosa | ana
