@@ -254,7 +254,12 @@ fn Choice.password_for(self, name: Name) -> Text {
   }
 }
 
-type AccountStep = restart(Name, Choice) | restart_unnamed(Choice)
+type AccountStep =
+  | restart(Name, Choice)
+  | restart_unnamed(Choice)
+  | set(caller: Name, owner: Name, Choice)
+  | change(Name, was: Choice, now: Choice)
+
 type AccountSteps = List<AccountStep> where it.size <= 8
 
 data Token { owner: Name, client: TestClient, is_replaced: Bool = false }
@@ -267,6 +272,11 @@ fn AccountModel.replace_password(edit self, name: Name, choice: Choice) {
   }
 }
 
+// It's none for a name that has no account yet.
+fn AccountModel.client_of(self, name: Name) -> TestClient? {
+  @tokens.last_where(token => token.owner == name)?.client
+}
+
 fn AccountModel.take_step(edit self, step: AccountStep) {
   match step {
     :restart(name, choice) => {
@@ -276,6 +286,24 @@ fn AccountModel.take_step(edit self, step: AccountStep) {
       if @passwords.get(name) != choice { @replace_password(name, choice) }
     }
     :restart_unnamed(choice) => restart_with("", choice.password_for(@admin))
+    :set(caller, owner, choice) => {
+      (client, id) = (@client_of(caller) else return, id_of(@client_of(owner) else return))
+      status = set_password(client, id, choice.password_for(owner)).status()
+      is_allowed = caller == @admin and owner != @admin
+      expect status == if not is_allowed { 403 } else if choice is :short { 400 } else { 200 }
+      if status == 200 { @replace_password(owner, choice) }
+    }
+    :change(owner, was, now) => {
+      client = @client_of(owner) else return
+      reply = change_password(client, was.password_for(owner), now.password_for(owner))
+      if owner == @admin or @passwords.get(owner) != was or now is :short {
+        expect reply.status() is 400 | 403
+        return
+      }
+
+      @replace_password(owner, now)
+      @tokens.push(Token { owner, client: as_user(owner.name).with_login(reply) })
+    }
   }
 }
 
@@ -309,6 +337,42 @@ test "there's one admin, and only the latest passwords and their tokens work" (s
       model.take_step(step)
       model.check_doors()
     }
+  })
+}
+
+test "whoever races the admin with the old password is shut out all the same" with scenarios {
+  with_server(() => {
+    (admin, thief) = (log_in("admin"), hire("pia", ["preparer"]))
+    id = id_of(thief)
+    replies = simulate(only: [], () => tasks.map_index(3, i => match i {
+      0 => set_password(admin, id, "a new password")
+      1 => change_password(thief, "pia password", "a thief's password")
+      else => enter("/login", "pia")
+    }))
+
+    expect replies[0].status() == 200 and try_password("pia", "a new password").status() == 200
+    expect try_password("pia", "a thief's password").status() == 401
+    for reply in replies[1..].filter(reply => reply.status() == 200) {
+      expect as_user("pia").with_login(reply).get("/me").status() == 401
+    }
+  })
+}
+
+test "repeating a request from before a password was replaced lets nobody in" with scenarios {
+  with_server(() => {
+    form = "name=pia&password=pia+password"
+    join = anonymous().with_header("idempotency-key", "0b5c7d1e-join-4f6a-9d3c-8e2f1a7b6c5d")
+    login = anonymous().with_header("idempotency-key", "0b5c7d1e-login-4f6a-9d3c-8e2f1a7b6c5d")
+    id = join.post("/join", form, :form).text_at("id")
+    pia = as_user("pia")
+      .with_login(login.post("/login", form, :form))
+      .with_header("idempotency-key", "a")
+    expect change_password(pia, "pia password", "a new password").status() == 200
+    expect set_password(log_in("admin"), id, "the newest password").status() == 200
+
+    expect refusal(join.post("/join", form, :form)) == "409 taken"
+    expect login.post("/login", form, :form).status() == 401
+    expect change_password(pia, "pia password", "a new password").status() == 401
   })
 }
 
