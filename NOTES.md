@@ -36,7 +36,8 @@
     `tasters`.
 13. Only a buyer is sent someone else's row of a panel.
 14. Nobody discards a tray that they hold to taste, even if they're a buyer.
-15. A replaced password, or a token from before it was replaced, lets nobody in.
+15. Only the admin sets someone else's password. A replaced password, or a token from before it was
+    replaced, lets nobody in.
 
 ## Other rules
 - A plan is refused if even a perfect score couldn't reach its significance, as with two trays at
@@ -83,5 +84,7 @@
 - A server with no accounts doesn't start if the admin's name or password is bad. No server starts if
   it can't save a new admin or password.
 - A password has 8 to 4,096 characters, and isn't a common one or the member's own name.
+- A wrong `old_password` gets 403 `bad_password`, and either route gets 403 `set_at_start` for the
+  admin's account. Setting the password that someone already has ends their tokens too.
 - The admin has no duties unless they give themselves some. Accounts, coffees and comparisons are never
   deleted.

@@ -47,7 +47,7 @@ is no more than the plan's `significance`. `tasters` is how many people made the
 buyer can, as after a spill. **Buyers, don't discard a tray for a taster who's merely unsure.** With
 the guesses left out, a good lot looks different.
 
-## The admin
+## The admin, and passwords
 After each start, `ADMIN_NAME` is the only admin, and `ADMIN_PASSWORD` is their password. A new
 password ends their old tokens. A new name makes a new account, and the earlier admin becomes an
 ordinary member who keeps their duties.
@@ -55,6 +55,12 @@ ordinary member who keeps their duties.
 No account changes if `ADMIN_NAME` isn't set. Nor does any if it's an ordinary member's name, even an
 earlier admin's, or if the password isn't acceptable. The log then says why, in a line with "no
 account was changed", so **look at the log after changing either setting.**
+
+If someone forgets their password, the admin sets a new one with `PUT /people/:id/password`. Don't give
+duties to a second account instead, since the rules take it for another person. They can then choose
+their own with `PUT /me/password`. Either way their old password and tokens stop working, and they keep
+everything else. **The admin is trusted with this,** since it lets them log in as anyone, and so read
+a preparer's keys.
 
 ## How each taster did
 ```sh
@@ -106,6 +112,8 @@ lot that's retried often enough passes by luck, look at its history, `GET /compa
 | `POST /join`, `POST /login` | anyone | `name` and `password`. Returns an `id` and a bearer `token` |
 | `POST /logout`, `GET /me` | any member | `/me` has their duties, the tray that they hold and what's left of their session |
 | `GET /people`, `PUT /people/:id/duties` | admin | `duties`, a list of `buyer`, `preparer` and `taster` |
+| `PUT /people/:id/password` | admin | `password`, for anyone but the admin. Returns their `id`, `name` and `duties` |
+| `PUT /me/password` | any member but the admin | `old_password` and `password`. Returns a new `token` |
 | `POST /coffees` | buyer | `name`, `kind` (`sample` or `delivery`) and `grams` |
 | `POST /coffees/:id/adjustments` | buyer | `grams` to add, or to write off if negative |
 | `GET /coffees`, `GET /coffees/:id` | buyer, preparer | `grams_left`, `grams_set_aside` and `grams_used` |
@@ -215,6 +223,8 @@ The rest is only tested:
 - The order of a panel's rows, their `trays_given`, that a taster gets their row, and that it stays
   once they've lost the duty.
 - That a start leaves just the named admin, and that a replaced password and its tokens stop working.
+- That only the admin sets someone else's password. The library checks that on every call, and
+  package.stet keeps routes from going round it.
 - That data from earlier releases opens, and what happens in races, crashes and retries.
 
 ## Where the secrecy stops

@@ -1,14 +1,16 @@
-// Joining, logging in, and the duties that the admin gives out. A new account can do nothing until
-// it has some, so a preparer can't just join again under another name and taste their own trays.
+// Joining, logging in, passwords, and the duties that the admin gives out. A new account can do
+// nothing until it has some, so a preparer can't just join again under another name and taste their
+// own trays.
 import error
 import json { Json }
 import unicode
+import server/account
 import server/http { Anyone, NoLimit, Request, Response, SignedIn, Staff }
 import server/members
 import server/verbs { Verbs }
 import ./paging
 import ./session { TrayId }
-import ./state { database, Duty, Person }
+import ./state { admin_role, database, Duty, Person }
 
 pub fn add_routes(edit router: http.Router<Text>) {
   router.write("POST /logout", log_out)
@@ -20,6 +22,8 @@ pub fn add_routes(edit router: http.Router<Text>) {
   router.with(members.slow, group => {
     group.write("POST /join", join)
     group.write("POST /login", log_in)
+    group.write("PUT /me/password", change_password)
+    group.write("PUT /people/:id/password", set_password)
   })
 }
 
@@ -79,6 +83,41 @@ fn set_duties(caller: Staff<Text>, request: Request, id: Str, new: NewDuties) ->
     state.people.put(id, Person { name, duties })
     http.json_of(200, PersonReply { id, name, duties })
   })
+}
+
+data NewPassword is Json { password: Text }
+
+fn set_password(caller: Staff<Text>, request: Request, id: Str, new: NewPassword) -> Response {
+  check_new_password(id, new.password)
+  hash = members.hash_password(new.password, database)
+  database.write(request, caller, (state, tx) => {
+    name = error.found(tx.members.get(id)).name
+    members.set_password(edit tx, id, hash, members.as_staff(caller), database)
+    http.json_of(200, PersonReply { id, name, duties: state.duties_of(id) })
+  })
+}
+
+data PasswordChange is Json { old_password: account.Password, password: Text }
+
+// server/members adds the new token to the reply.
+fn change_password(caller: SignedIn<Text>, request: Request, change: PasswordChange) -> Response {
+  check_new_password(caller.id, change.password)
+  password = account.Password(change.password)
+  members.new_password(request, caller, change.old_password, password, database, (_, _) => {
+    http.json(200, json.object().finish())
+  })
+}
+
+// Names and roles don't change while the server runs, so this can come before the change.
+fn check_new_password(id: Str, password: Str) {
+  member = error.found(database.members().get(id))
+  if member.role >= admin_role {
+    fail error.forbidden("The admin's password is set as the server starts.", "set_at_start")
+  }
+
+  if is_same_as_name(password, member.name) {
+    fail error.bad_request("The password can't be the account's name.", "bad_password")
+  }
 }
 
 // Joining refuses such a password, but server/members' other ways to set one don't.

@@ -1522,7 +1522,8 @@ test "someone whose duty is taken away can't get a key by repeating a request" w
 fn set_up_team(name: Str) -> Customer {
   buyer = hire("{name}-buyer", ["buyer"])
   (preparer, taster) = (hire("{name}-preparer", ["preparer"]), hire("{name}-taster", ["taster"]))
-  newcomer = hire("{name}-newcomer", [])
+  (joined, password) = (hire("{name}-newcomer", []), "{name}-newcomer password")
+  newcomer = as_user(joined.name).with_login(change_password(joined, password, password))
   lots = add_lots(buyer, 260)
   _ = buyer.post("/coffees/{lots.sample}/adjustments", `{"grams":-10}`)
   _ = buyer.post("{plan_strictly(buyer, lots)}/cancel", "")
