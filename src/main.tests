@@ -1074,6 +1074,105 @@ test "a remake never goes to someone who held a tray that it replaces" with scen
   })
 }
 
+// ## Spare trays
+
+test "advice allows for spare trays, and a plan needs just that much coffee" with scenarios {
+  with_server(() => {
+    ana = hire("ana", ["buyer"])
+    query = "tolerance=0.3&grams_per_cup=8.25"
+    expect advice_for(ana, "{query}&spare_trays=2") == "53 24 23 693.00 9"
+    expect ana.get("/advice?{query}&spare_trays=2").int_at("spare_trays") == 2
+    expect ana.get("/advice?{query}").int_at("spare_trays") == 0
+
+    lots = add_lots(ana, 693)
+    body = json.object()
+      .put("sample_id", lots.sample)
+      .put("delivery_id", lots.delivery)
+      .put("trays", 53)
+      .put("grams_per_cup", 8.25)
+      .put("tolerance", 0.3)
+      .put("spare_trays", 2)
+      .finish()
+    stock = "/coffees/{lots.sample}/adjustments"
+    expect ana.post(stock, `{"grams":-0.01}`).status() == 200
+    expect refusal(ana.post("/comparisons", body)) == "409 not_enough_coffee"
+    expect ana.post(stock, `{"grams":0.01}`).status() == 200
+    expect ana.post("/comparisons", body).int_at("spare_trays") == 2
+  })
+}
+
+test "spare trays are from 0 to 500, and 0 by default" with scenarios {
+  with_server(() => {
+    lab = open_lab(3)
+    expect lab.ana.get(lab.path).int_at("spare_trays") == 0
+    for id in [lab.lots.sample, lab.lots.delivery] {
+      _ = lab.ana.post("/coffees/{id}/adjustments", `{"grams":10000}`)
+    }
+
+    for (spares, advised, planned) in [
+      (-1, 400, 400),
+      (0, 200, 201),
+      (500, 200, 201),
+      (501, 400, 400),
+    ] {
+      expect lab.ana.get("{some_advice}&spare_trays={spares}").status() == advised
+      expect lab.try_plan(`"trays":3,"spare_trays":` + "{spares}").status() == planned
+    }
+  })
+}
+
+// Six trays and a spare, from just enough of each coffee.
+fn open_lab_with_spare() -> Lab {
+  var lab = open_lab(3)
+  lab.lots = add_lots(lab.ana, 110)
+  _ = lab.replan(`"trays":6,"spare_trays":1`)
+  lab
+}
+
+fn Lab.stocks(self) -> List<Text> {
+  [stock_of(@ana, @lots.sample), stock_of(@ana, @lots.delivery)]
+}
+
+// Of both coffees together.
+fn Lab.grams_used(self) -> Int {
+  used = [@lots.sample, @lots.delivery].map(id => @ana.get("/coffees/{id}").json_at("grams_used"))
+  used.sum(grams => grams.trim_suffix(".00").to_int() else panic("whole grams"))
+}
+
+test "a spare that isn't poured goes back" with scenarios {
+  with_server(() => {
+    lab = open_lab_with_spare()
+    expect lab.stocks() == ["0.00 110.00 0.00", "0.00 110.00 0.00"]
+    _ = lab.finish(0)
+    expect lab.stocks() == ["20.00 0.00 90.00", "20.00 0.00 90.00"]
+  })
+}
+
+test "a spare tray covers one remake, and the next needs more coffee" with scenarios {
+  with_server(() => {
+    lab = open_lab_with_spare()
+    Lab { ana, pia, tito, lots, path } = lab
+    for _ in 0..6 { _ = set_out(pia, path) }
+    for number in [1, 2] {
+      expect pia.post("{path}/trays/{number}/discard", "").status() == 200
+    }
+
+    replies = simulate(only: [], () => tasks.map_index(2, _ => pia.post("{path}/prepare", "")))
+    expect replies.filter(reply => reply.status() != 201).map(refusal) == ["409 not_enough_coffee"]
+    expect pia.post("{path}/trays/7/ready", "").status() == 200
+    expect lab.stocks() == ["0.00 110.00 0.00", "0.00 110.00 0.00"]
+
+    ids = [lots.sample, lots.delivery]
+    for id in ids { _ = ana.post("/coffees/{id}/adjustments", `{"grams":20}`) }
+    expect set_out(pia, path).int_at("number") == 8
+    expect lab.stocks() == ["0.00 130.00 0.00", "0.00 130.00 0.00"]
+
+    for _ in 0..6 { guess(tito, path) }
+    expect ids.all(id => ana.get("/coffees/{id}").json_at("grams_set_aside") == "0.00")
+    expect lab.grams_used() == 240
+  })
+}
+
 // ## A taster's share
 
 test "a taster's share counts discarded trays, and outlasts a remake, a crash and a rest"
@@ -1499,10 +1598,7 @@ test "whatever fails, a retried request takes one tray and is charged once" with
     expect pick(tito, lab.path, last, code).status() == 200
     expect lab.ana.get(lab.path).int_at("verdict.correct") == 3
     expect lab.tito.get("/me").int_at("session_trays_left") == 3
-    used = [lab.lots.sample, lab.lots.delivery].map(
-      id => lab.ana.get("/coffees/{id}").json_at("grams_used")
-    )
-    expect used.sum(grams => grams.trim_suffix(".00").to_int() else panic("whole grams")) == 90
+    expect lab.grams_used() == 90
   })
 }
 
