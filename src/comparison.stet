@@ -4,13 +4,14 @@ part secrecy
 
 import server/store
 import ./binomial { Significance }
-import ./coffee { Booking, Grams, Kind }
+import ./coffee { Booking, Coffee, Grams, Kind }
 import ./draw { Code, Codes, Draw }
 import ./order { Cup, Order }
 import ./similarity { Tolerance }
 import ./verdict { Verdict }
 
 pub type TrayCount = Int where 1 <= it <= 500
+pub type SpareCount = Int where 0 <= it <= 500
 pub type Dose = Grams where 0 < it <= 1000
 
 // What the buyer settles before any tray is made.
@@ -22,6 +23,7 @@ pub data Plan {
   significance: Significance,
   tolerance: Tolerance? = none,
   trays_per_taster: TrayCount? = none,
+  spare_trays: SpareCount = 0,  // the remakes for which coffee is set aside from the start
 }
 
 pub fn Plan.coffee_id(self, kind: Kind) -> Str {
@@ -625,6 +627,24 @@ pub fn Comparison.booking(self, kind: Kind) -> Booking {
     set_aside: @plan.grams_per_cup * @cups_held(),
     used: @plan.grams_per_cup * @cups_charged(kind),
   }
+}
+
+// While the plan has a spare left, a coffee accepts the booking for the next tray, even if it
+// hasn't a gram that's free. This doesn't run.
+pub fn spares_are_never_short(
+  edit made: Comparison,
+  edit stock: Coffee,
+  kind: Kind,
+  preparer: Str,
+  luck: Draw,
+) -> ProofOnly<Bool> fails nothing {
+  claim result
+
+  has_spare = made.replaced.size < made.plan.spare_trays
+  was = made.booking(kind)
+  _ = made.claim_to_prepare(preparer, luck) catch _ { return proof_only(true) }
+  stock.rebook(was, made.booking(kind)) catch _ { return proof_only(not has_spare) }
+  proof_only(true)
 }
 
 // The two parts of a booking, in cups.

@@ -80,8 +80,17 @@ fn reply_for(id: Str, shown: Comparison) -> ComparisonReply {
   claim (result.verdict?.finding == some(:match)) == shown.is_match()
   claim result.verdict?.finding == shown.verdict()?.finding()
 
-  Plan { sample_id, delivery_id, trays, grams_per_cup, significance, tolerance, trays_per_taster } =
-    shown.plan
+  Plan {
+    sample_id,
+    delivery_id,
+    trays,
+    grams_per_cup,
+    significance,
+    tolerance,
+    trays_per_taster,
+    ..,
+  } = shown.plan
+
   ComparisonReply {
     id,
     status: shown.status(),
