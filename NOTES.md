@@ -38,6 +38,7 @@
 14. Nobody discards a tray that they hold to taste, even if they're a buyer.
 15. Only the admin sets someone else's password. A replaced password, or a token from before it was
     replaced, lets nobody in.
+16. A remake within a plan's `spare_trays` is never short of coffee.
 
 ## Other rules
 - A plan is refused if even a perfect score couldn't reach its significance, as with two trays at
@@ -45,12 +46,14 @@
 - The significance and the miss risk are from 0.001 to 0.5, with three decimals, and are 0.05 and 0.1
   by default. A tolerance is from 0.01 to 0.99, with two. A miss risk without a tolerance is refused.
 - Advice gives the fewest trays at which no score is inconclusive. A few more trays can bring an
-  inconclusive score back. Advice doesn't look at the stock, and allows for no remakes.
+  inconclusive score back. Advice doesn't look at the stock, and allows for no remakes but its
+  `spare_trays`.
 - Each person either prepares or tastes in a comparison, whichever they do first. They may do the
   other job in another comparison.
 - Grams have two decimal places. A cup takes up to 1,000, and a coffee up to a thousand tonnes.
 - Planning sets aside enough of both coffees for any keys, and is refused if they're short. That's
-  nine cups of each for six trays. `grams_left` is what's free for other plans or to write off.
+  nine cups of each for six trays, and two for each spare. `grams_left` is what's free for other plans
+  or to write off.
 - Cups move from `grams_set_aside` to `grams_used` only when their comparison finishes or is canceled,
   since a running total would give keys away. What wasn't poured then goes back to `grams_left`.
 - A tray's coffee counts as poured once a preparer claims it, even if it's discarded.
@@ -59,8 +62,8 @@
   discarded.
 - Remakes are unlimited, and no buyer has to agree to one.
 - A remake comes after all the other trays have been claimed. It has the same order, new codes and a
-  new number, and takes the discarded tray's place in the list. Claiming it sets aside two more cups of
-  each coffee, and is refused if they're short.
+  new number, and takes the discarded tray's place in the list. Once the spares are used up, claiming
+  it sets aside two more cups of each coffee, and is refused if they're short.
 - A remake never goes to a taster who held a tray that it replaces, since they may have seen its key.
   They get another tray, or `held_before` if no other is ready, so finishing then takes a second
   taster. A remake that was claimed before this rule came in has no record of who that was.

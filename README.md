@@ -79,17 +79,23 @@ keys, and the verdict. While it's open, or if it's canceled, they're sorted just
 ## Planning for a match
 Finding no difference doesn't show that the coffees are alike. For that, a plan needs a `tolerance`:
 the share of tasters really telling them apart at which a lot no longer matches. Its `miss_risk`, 0.1
-by default, is the accepted chance of passing such a lot. Ask for advice, and plan that many trays:
+by default, is the accepted chance of passing such a lot. Ask for advice, and plan that many trays,
+with some spares:
 
 ```sh
-advice=$(curl -s "127.0.0.1:8080/advice?tolerance=0.3&grams_per_cup=8.25&trays_per_taster=6" \
-  -H "Authorization: Bearer $ana")
-echo "$advice"  # {"trays":53,"different_from":24,"within_up_to":23,"grams_each":660.00,"tasters":9}
+terms='tolerance=0.3&grams_per_cup=8.25&trays_per_taster=6&spare_trays=2'
+advice=$(curl -s "127.0.0.1:8080/advice?$terms" -H "Authorization: Bearer $ana")
+echo "$advice"
+# {"trays":53,"spare_trays":2,"different_from":24,"within_up_to":23,"grams_each":693.00,"tasters":9}
 
 call "$ana" "/coffees/$sample/adjustments" '{"grams": 500}' > /dev/null
 call "$ana" /comparisons "{\"sample_id\": \"$sample\", \"delivery_id\": \"$lot\", \"grams_per_cup\": 8.25,
-  \"trays\": $(echo "$advice" | field trays), \"tolerance\": 0.3, \"trays_per_taster\": 6}"
+  \"trays\": $(echo "$advice" | field trays), \"tolerance\": 0.3, \"trays_per_taster\": 6, \"spare_trays\": 2}"
 ```
+
+Each spare sets aside two more cups of each coffee, so that a spilled tray can be remade. A remake
+beyond the spares needs coffee that's still free, and without it there's no verdict. What isn't poured
+goes back at the end.
 
 The comparison shows `different_from`, the lowest score that finds a difference, and `within_up_to`,
 the highest that's within tolerance. So here up to 23 right is a match. The `finding` is:
@@ -117,8 +123,8 @@ lot that's retried often enough passes by luck, look at its history, `GET /compa
 | `POST /coffees` | buyer | `name`, `kind` (`sample` or `delivery`) and `grams` |
 | `POST /coffees/:id/adjustments` | buyer | `grams` to add, or to write off if negative |
 | `GET /coffees`, `GET /coffees/:id` | buyer, preparer | `grams_left`, `grams_set_aside` and `grams_used` |
-| `GET /advice` | any duty | `?tolerance=` and `grams_per_cup`, and perhaps `miss_risk`, `significance` and `trays_per_taster`. It's `too_many_trays` if no number up to 500 is enough |
-| `POST /comparisons` | buyer | `sample_id`, `delivery_id`, `trays` (up to 500), `grams_per_cup`, and perhaps `significance`, `tolerance`, `miss_risk` and `trays_per_taster` |
+| `GET /advice` | any duty | `?tolerance=` and `grams_per_cup`, and perhaps `miss_risk`, `significance`, `trays_per_taster` and `spare_trays`. It's `too_many_trays` if no number up to 500 is enough |
+| `POST /comparisons` | buyer | `sample_id`, `delivery_id`, `trays` (up to 500), `grams_per_cup`, and perhaps `significance`, `tolerance`, `miss_risk`, `trays_per_taster` and `spare_trays` (up to 500) |
 | `GET /comparisons`, `GET /comparisons/:id` | any duty | Plan, progress and verdict. The list takes `?status=` `open`, `finished` or `canceled`, and `?delivery_id=` |
 | `POST /comparisons/:id/cancel` | buyer | Ends it with no verdict |
 | `POST /comparisons/:id/prepare` | preparer | Claims a tray, and says what goes in each cup, from the left |
@@ -152,6 +158,8 @@ taster takes between rests. Each proof holds for every input, but none rules out
   allow that step. A lack of duty, coffee or rest can still refuse it.
 - A coffee's grams set aside and used never exceed what came in. A comparison never pours more than
   it has set aside, and each tray that's claimed adds its cups to what will be charged.
+- A comparison sets aside two cups of each coffee for each of its `spare_trays`, and a remake within
+  those is never short of coffee, even if not a gram is free.
 - A session takes a tray exactly when its taster holds none, and has either had fewer than six or
   rested for an hour.
 

@@ -7,7 +7,7 @@ import ./access
 import ./advice { Advice }
 import ./binomial { Risk, Significance }
 import ./coffee { Grams }
-import ./comparison { Dose, TrayCount }
+import ./comparison { Dose, SpareCount, TrayCount }
 import ./order
 import ./session
 import ./similarity { Share, Tolerance }
@@ -21,10 +21,12 @@ data Wanted is http.Query {
   miss_risk: Risk = similarity.default_miss_risk,
   significance: Significance = binomial.default_significance,
   trays_per_taster: TrayCount?,
+  spare_trays: SpareCount = 0,
 }
 
 data AdviceReply is Json {
   trays: Int,
+  spare_trays: Int,
   different_from: Int,
   within_up_to: Int,
   grams_each: Grams,
@@ -39,9 +41,10 @@ fn advise(caller: SignedIn<Text>, request: Request, wanted: Wanted) -> AdviceRep
   Advice { trays, different_from, within_up_to } = advised
   AdviceReply {
     trays,
+    spare_trays: wanted.spare_trays,
     different_from,
     within_up_to,
-    grams_each: wanted.grams_per_cup * order.most_cups_for(trays),
+    grams_each: wanted.grams_per_cup * order.most_cups_with_remakes(trays, wanted.spare_trays),
     tasters: trays.ceil_div(wanted.trays_per_taster else session.max_trays),
   }
 }

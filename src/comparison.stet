@@ -614,7 +614,8 @@ pub fn Comparison.booking(self, kind: Kind) -> Booking {
   claim if @status() is :open {
     result.used == 0
       and result.set_aside
-        == @plan.grams_per_cup * (order.most_cups_for(@plan.trays) + 2 * @replaced.size)
+        == @plan.grams_per_cup
+          * (order.most_cups_for(@plan.trays) + 2 * max(@plan.spare_trays, @replaced.size))
   } else {
     result.set_aside == 0 and result.used == @plan.grams_per_cup * @cups_poured(kind)
   }
@@ -656,7 +657,9 @@ pub fn Comparison.cups_charged(self, kind: Kind) -> Int {
   if @status() is :open { 0 } else { @cups_poured(kind) }
 }
 
-fn Comparison.cups_set_aside(self) -> Int { order.most_cups_for(@plan.trays) + 2 * @replaced.size }
+fn Comparison.cups_set_aside(self) -> Int {
+  order.most_cups_with_remakes(@plan.trays, max(@plan.spare_trays, @replaced.size))
+}
 
 fn Comparison.cups_poured(self, kind: Kind) -> Int {
   claim result

@@ -7,7 +7,7 @@ import ./access
 import ./binomial { Risk, Significance }
 import ./changes
 import ./coffee { Grams }
-import ./comparison { Comparison, Dose, Plan, Status, TrayCount }
+import ./comparison { Comparison, Dose, Plan, SpareCount, Status, TrayCount }
 import ./paging { PageSize }
 import ./refusals
 import ./similarity { Share, Tolerance }
@@ -65,6 +65,7 @@ pub data ComparisonReply is Json {
   sample_id: Text,
   delivery_id: Text,
   trays: Int,
+  spare_trays: Int,
   grams_per_cup: Grams,
   significance: Significance,
   tolerance: Share?,
@@ -88,7 +89,7 @@ fn reply_for(id: Str, shown: Comparison) -> ComparisonReply {
     significance,
     tolerance,
     trays_per_taster,
-    ..,
+    spare_trays,
   } = shown.plan
 
   ComparisonReply {
@@ -97,6 +98,7 @@ fn reply_for(id: Str, shown: Comparison) -> ComparisonReply {
     sample_id,
     delivery_id,
     trays,
+    spare_trays,
     grams_per_cup,
     significance,
     tolerance: tolerance?.share,
@@ -179,6 +181,7 @@ data NewComparison is Json {
   tolerance: Share?,
   miss_risk: Risk?,
   trays_per_taster: TrayCount?,
+  spare_trays: SpareCount = 0,
 } where miss_risk is none or tolerance is not none, "a miss_risk needs a tolerance"
 
 fn create(caller: SignedIn<Text>, request: Request, new: NewComparison) -> Response {
@@ -189,6 +192,7 @@ fn create(caller: SignedIn<Text>, request: Request, new: NewComparison) -> Respo
     grams_per_cup,
     significance,
     trays_per_taster,
+    spare_trays,
     ..,
   } = new
 
@@ -202,6 +206,7 @@ fn create(caller: SignedIn<Text>, request: Request, new: NewComparison) -> Respo
     significance,
     tolerance,
     trays_per_taster,
+    spare_trays,
   }
 
   database.write(request, caller, (state, tx) => {

@@ -1620,15 +1620,15 @@ fn set_up_team(name: Str) -> Customer {
   (preparer, taster) = (hire("{name}-preparer", ["preparer"]), hire("{name}-taster", ["taster"]))
   (joined, password) = (hire("{name}-newcomer", []), "{name}-newcomer password")
   newcomer = as_user(joined.name).with_login(change_password(joined, password, password))
-  lots = add_lots(buyer, 260)
+  lots = add_lots(buyer, 280)
   _ = buyer.post("/coffees/{lots.sample}/adjustments", `{"grams":-10}`)
   _ = buyer.post("{plan_strictly(buyer, lots)}/cancel", "")
   _ = advice_for(
     buyer,
-    "tolerance=0.8&miss_risk=0.2&significance=0.2&grams_per_cup=10&trays_per_taster=1",
+    "tolerance=0.8&miss_risk=0.2&significance=0.2&grams_per_cup=10&trays_per_taster=1&spare_trays=1",
   )
   var lab = Lab { ana: buyer, pia: preparer, tito: taster, lots, path: "" }
-  _ = lab.replan(`"trays":3,"tolerance":0.5,"miss_risk":0.2,"trays_per_taster":1`)
+  _ = lab.replan(`"trays":3,"tolerance":0.5,"miss_risk":0.2,"trays_per_taster":1,"spare_trays":1`)
   path = plan(buyer, lots, 6)
   for _ in 0..4 { _ = set_out(preparer, path) }
   guess(taster, path)

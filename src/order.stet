@@ -34,6 +34,11 @@ pub fn Order.cups_of(self, kind: Kind) -> Size {
 // six trays take nine, and at worst the first three of the rest take two each.
 pub fn most_cups_for(trays: Size) -> Int { 9 * (trays / 6) + trays % 6 + min(trays % 6, 3) }
 
+// A remake may have any order, so it may take two cups of either.
+pub fn most_cups_with_remakes(trays: Size, remakes: Size) -> Int {
+  most_cups_for(trays) + 2 * remakes
+}
+
 test "each order is what its name spells" {
   order = each(Order.all)
   cups: List<Cup> = [0, 1, 2]

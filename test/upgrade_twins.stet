@@ -1,8 +1,9 @@
 // Starts the built server on data that has what can no longer be made, such as two admins.
 import exec
 import io
+import json { Json }
 import web
-import ./client { enter, start }
+import ./client { Tray, enter, start }
 
 // This was written by the build that saved/0006 describes. Both admin and rosa are admins. There's
 // a sample, and two deliveries named "Nariño lot 7". The older is in a comparison of three trays at
@@ -38,7 +39,26 @@ fn check_one_admin_is_left(kept: Setting, other: Str, password: Setting) {
   stop(again)
 }
 
+type Grams = Decimal(2)
+
+data Coffee is Json { id: Text, grams_set_aside: Grams }
+data Comparison is Json { id: Text, delivery_id: Text, spare_trays: Int }
+data Comparisons is Json { comparisons: List<Comparison> }
+
+fn check_old_plan_has_no_spares(ana: web.Client) {
+  saved = ana.get_json<Comparisons>("/comparisons").comparisons
+  [open] = saved else panic("one comparison was saved")
+  _ = enter("login", "pia").api.post_json<Tray>("/comparisons/{open.id}/prepare", "\{}")
+  stock = ana.get_json<Coffee>("/coffees/{open.delivery_id}")
+  if open.spare_trays != 0 or stock.grams_set_aside != 100 { panic("the old plan has changed") }
+}
+
 fn main() {
   check_one_admin_is_left("admin", other: "rosa", "a long password")
   check_one_admin_is_left("rosa", other: "admin", "a new password")
+
+  server = start_on_old_data("admin", "a long password")
+  ana = enter("login", "ana").api
+  check_old_plan_has_no_spares(ana)
+  stop(server)
 }
