@@ -378,10 +378,14 @@ test "repeating a request from before a password was replaced lets nobody in" wi
 
 // ## Coffees
 
-fn add_coffee(buyer: TestClient, kind: Str, grams: Int) -> Text {
-  name = "{buyer.name}'s {kind}"
+fn try_to_add(buyer: TestClient, name: Str, kind: Str, grams: Int = 1) -> Reply {
   body = json.object().put("name", name).put("kind", kind).put("grams", grams).finish()
-  buyer.post("/coffees", body).text_at("id")
+  buyer.post("/coffees", body)
+}
+
+// `which` tells it from the buyer's others of that kind.
+fn add_coffee(buyer: TestClient, kind: Str, grams: Int, which: Str = "first") -> Text {
+  try_to_add(buyer, "{buyer.name}'s {which} {kind}", kind, grams).text_at("id")
 }
 
 // Returns a coffee's grams that are left, set aside and used.
@@ -422,14 +426,55 @@ test "coffees are listed newest first, for buyers and preparers" with scenarios 
   })
 }
 
+test "a lot can't be entered again under its name" with scenarios {
+  with_server(() => {
+    ana = hire("ana", ["buyer"])
+    expect try_to_add(ana, "Nariño lot 7", "delivery").status() == 201
+    listed = ana.get("/coffees").body
+    for _ in 0..2 {
+      for name in ["Nariño lot 7", " NARIÑO LOT 7 ", "Narin\u{303}o lot 7\u{a0}"] {
+        expect refusal(try_to_add(ana, name, "delivery")) == "409 name_taken"
+      }
+
+      expect ana.get("/coffees").body == listed
+      kill()
+      start([])
+    }
+
+    expect try_to_add(ana, "Nariño lot 7", "sample").status() == 201
+    for name in ["Nariño lot 70", "Narino lot 7", "Nariño  lot 7"] {
+      expect try_to_add(ana, name, "delivery").status() == 201
+    }
+  })
+}
+
+test "a name is shown as it was entered, and taken in any script" with scenarios {
+  (name, twin) = each((" ΚΑΦΈΣ ", "καφές"), ("Кофе", "кОФЕ"), ("Straße", "STRASSE"))
+  with_server(() => {
+    ana = hire("ana", ["buyer"])
+    id = try_to_add(ana, name, "sample").text_at("id")
+    expect ana.get("/coffees/{id}").text_at("name") == name
+    expect refusal(try_to_add(ana, twin, "sample")) == "409 name_taken"
+  })
+}
+
+test "two buyers can't both enter one lot" with scenarios {
+  with_server(() => {
+    buyers = [hire("ana", ["buyer"]), hire("beto", ["buyer"])]
+    replies =
+      simulate(only: [], () => tasks.map_index(2, i => try_to_add(buyers[i], "Huila", "delivery")))
+    expect replies.filter(reply => reply.status() != 201).map(refusal) == ["409 name_taken"]
+  })
+}
+
 // ## Planning
 
 data Lots { sample: Text, delivery: Text }
 
-fn add_lots(buyer: TestClient, grams: Int) -> Lots {
+fn add_lots(buyer: TestClient, grams: Int, which: Str = "first") -> Lots {
   Lots {
-    sample: add_coffee(buyer, "sample", grams),
-    delivery: add_coffee(buyer, "delivery", grams),
+    sample: add_coffee(buyer, "sample", grams, which),
+    delivery: add_coffee(buyer, "delivery", grams, which),
   }
 }
 
@@ -482,7 +527,7 @@ test "a plan that can't work is refused, and takes no coffee" with scenarios {
     expect refusal(try_to_plan(ana, Lots { ..lots, sample: "x" }, 3)) == "400 no_such_sample"
     itself = Lots { ..lots, delivery: lots.sample }
     expect refusal(try_to_plan(ana, itself, 3)) == "400 no_such_delivery"
-    scarce = Lots { ..lots, delivery: add_coffee(ana, "delivery", 59) }
+    scarce = Lots { ..lots, delivery: add_coffee(ana, "delivery", 59, "second") }
     expect refusal(try_to_plan(ana, scarce, 3)) == "409 not_enough_coffee"
     expect refusal(try_to_plan(hire("beto", ["taster"]), lots, 3)) == "403 not_your_duty"
     expect stock_of(ana, lots.sample) == "100.00 0.00 0.00"
@@ -513,7 +558,7 @@ test "a preparer is told what to pour, and nobody else is" with scenarios {
     expect refusal(ana.post("{path}/prepare", "")) == "403 not_your_duty"
     tray = pia.post("{path}/prepare", "")
     expect tray.status() == 201 and tray.json_at("cups.0.grams") == "10.00"
-    expect tray.text_at("cups.0.coffee") == "ana's {tray.text_at("cups.0.kind")}"
+    expect tray.text_at("cups.0.coffee") == "ana's first {tray.text_at("cups.0.kind")}"
     expect pia.get("{path}/trays").json_at("trays.0.cups") == tray.json_at("cups")
     expect pedro.get("{path}/trays").int_at("trays.size") == 0
     expect ana.get("{path}/trays").json_at("trays.0.cups.0")
@@ -746,7 +791,7 @@ test "five of six is a difference and four isn't, and neither is told early" wit
 test "the plan's own significance and dose are used" with scenarios {
   with_server(() => {
     var lab = open_lab(6)
-    lots = add_lots(lab.ana, 100)
+    lots = add_lots(lab.ana, 100, "second")
     lab.path = plan_strictly(lab.ana, lots)
     for tray in 0..6 { _ = lab.run_tray(is_right: tray < 5) }
     expect lab.ana.get(lab.path).text_at("verdict.finding") == "no_difference_found"
@@ -951,7 +996,7 @@ test "a plan made as advised takes that much coffee, and is never inconclusive" 
   correct = each(0..=4)
   with_server(() => {
     var lab = open_lab(3)
-    lab.lots = add_lots(lab.ana, 70)
+    lab.lots = add_lots(lab.ana, 70, "second")
     expect advice_for(lab.ana, "tolerance=0.8&significance=0.2&grams_per_cup=10") == "4 3 2 70.00 1"
     expect cutoffs(lab.replan(`"trays":4,"tolerance":0.8,"significance":0.2`)) == (3, 2)
     expect stock_of(lab.ana, lab.lots.sample) == "0.00 70.00 0.00"
@@ -1124,7 +1169,7 @@ test "spare trays are from 0 to 500, and 0 by default" with scenarios {
 // Six trays and a spare, from just enough of each coffee.
 fn open_lab_with_spare() -> Lab {
   var lab = open_lab(3)
-  lab.lots = add_lots(lab.ana, 110)
+  lab.lots = add_lots(lab.ana, 110, "second")
   _ = lab.replan(`"trays":6,"spare_trays":1`)
   lab
 }
@@ -1404,7 +1449,7 @@ test "a delivery's history has all its comparisons and no others, by status and 
   with_server(() => {
     var lab = open_lab(3)
     (ana, seven, canceled) = (lab.ana, lab.lots, lab.path)
-    eight = Lots { ..seven, delivery: add_coffee(ana, "delivery", 1000) }
+    eight = Lots { ..seven, delivery: add_coffee(ana, "delivery", 1000, "second") }
     expect ana.post("{canceled}/cancel", "").status() == 200
     for lots in [eight, seven] {
       lab.path = plan(ana, lots, 3)
@@ -1433,7 +1478,7 @@ test "a delivery's history has all its comparisons and no others, by status and 
 test "only a delivery has a history, which may be empty" with scenarios {
   with_server(() => {
     Lab { ana, lots, .. } = open_lab(3)
-    untried = add_coffee(ana, "delivery", 1)
+    untried = add_coffee(ana, "delivery", 1, "second")
     expect ana.get("/comparisons?delivery_id={untried}").json_at("comparisons") == "[]"
     for id in [lots.sample, "x"] {
       expect refusal(ana.get("/comparisons?delivery_id={id}")) == "400 no_such_delivery"
@@ -1584,7 +1629,7 @@ test "whatever fails, a retried request takes one tray and is charged once" with
     for _ in 0..2 { _ = lab.run_tray(is_right: true) }
     code = set_out(lab.pia, lab.path).int_at("odd_code")
     last = lab.tito.post("{lab.path}/taste", "")
-    other = plan(lab.ana, add_lots(lab.ana, 100), 6)
+    other = plan(lab.ana, add_lots(lab.ana, 100, "second"), 6)
     (pia, tito) =
       (lab.pia.with_header("idempotency-key", "a"), lab.tito.with_header("idempotency-key", "b"))
 

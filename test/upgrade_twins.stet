@@ -1,4 +1,5 @@
-// Starts the built server on data that has what can no longer be made, such as two admins.
+// Starts the built server on data that has what can no longer be made: two admins, and two
+// deliveries of one name.
 import exec
 import io
 import json { Json }
@@ -21,8 +22,8 @@ fn stop(server: exec.Child) {
   if exec.stop(server, :term, 10s) is not :exited(0) { panic("the server didn't stop cleanly") }
 }
 
-fn status_of(member: web.Client, path: Url) -> Int {
-  :response(response) = member.send(path, web.Request {}) else panic("no reply")
+fn status_of(member: web.Client, path: Url, request: web.Request = web.Request {}) -> Int {
+  :response(response) = member.send(path, request) else panic("no reply")
   response.status
 }
 
@@ -42,6 +43,7 @@ fn check_one_admin_is_left(kept: Setting, other: Str, password: Setting) {
 type Grams = Decimal(2)
 
 data Coffee is Json { id: Text, grams_set_aside: Grams }
+data Coffees is Json { coffees: List<Coffee> }
 data Comparison is Json { id: Text, delivery_id: Text, spare_trays: Int }
 data Comparisons is Json { comparisons: List<Comparison> }
 
@@ -53,6 +55,26 @@ fn check_old_plan_has_no_spares(ana: web.Client) {
   if open.spare_trays != 0 or stock.grams_set_aside != 100 { panic("the old plan has changed") }
 }
 
+fn check_twins_still_work(ana: web.Client) {
+  coffees = ana.get_json<Coffees>("/coffees").coffees
+  [newer, older, sample] = coffees else panic("three coffees were saved")
+  for twin in [newer, older] {
+    _ = ana.post_json<Coffee>(
+      "/coffees/{twin.id}/adjustments",
+      json.object().put("grams", 5).finish(),
+    )
+    plan = json.object().put("sample_id", sample.id).put("delivery_id", twin.id)
+    _ = ana.post_json<Comparison>(
+      "/comparisons",
+      plan.put("trays", 3).put("grams_per_cup", 10).finish(),
+    )
+  }
+
+  third = json.object().put("name", "Nariño lot 7").put("kind", "delivery").put("grams", 1).finish()
+  request = web.Request { method: "POST", body: :bytes("application/json", third) }
+  if status_of(ana, "/coffees", request) != 409 { panic("a third lot got that name") }
+}
+
 fn main() {
   check_one_admin_is_left("admin", other: "rosa", "a long password")
   check_one_admin_is_left("rosa", other: "admin", "a new password")
@@ -60,5 +82,6 @@ fn main() {
   server = start_on_old_data("admin", "a long password")
   ana = enter("login", "ana").api
   check_old_plan_has_no_spares(ana)
+  check_twins_still_work(ana)
   stop(server)
 }
