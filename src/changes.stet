@@ -2,11 +2,11 @@
 // step with it.
 import error
 import server/store
-import ./coffee { Booking, Coffee, Kind }
+import ./coffee { Booking, Kind }
 import ./comparison { Comparison, Plan }
 import ./refusals
 import ./session { Session, TrayId }
-import ./state { State }
+import ./state { Coffees, State }
 
 pub fn add_comparison(edit state: State, id: Str, take plan: Plan) -> Comparison {
   added = Comparison(plan)
@@ -40,7 +40,7 @@ pub fn change_comparison<T: Owned>(
 }
 
 fn rebook(
-  edit coffees: store.Table<Text, Coffee>,
+  edit coffees: Coffees,
   plan: Plan,
   kind: Kind,
   was: Booking,

@@ -1,4 +1,5 @@
 // A coffee on the shelf, and where its grams have gone.
+import unicode
 import server/store
 
 pub type Grams = Decimal(2)
@@ -24,6 +25,9 @@ pub Coffee is store.Row
 pub fn Coffee.new(name: CoffeeName, kind: Kind, grams: Stock) -> Coffee {
   Coffee { name, kind, received: grams }
 }
+
+// Two coffees with the same key would pass for each other.
+pub fn Coffee.name_key(self) -> (Text, Text) { (@kind.name, unicode.name_key(@name)) }
 
 pub fn Coffee.left(self) -> Grams {
   claim result >= 0

@@ -10,6 +10,15 @@ pub type Duty = buyer | preparer | taster
 // Someone to whom the admin has given duties. The row stays if those are all taken away.
 pub data Person { name: Text, duties: List<Duty> }
 
+// The key isn't unique, since data from earlier releases may have twins.
+pub data CoffeeIndexes { name: store.Index<(Text, Text)> }
+
+pub CoffeeIndexes is store.Indexes<Text, Coffee> {
+  fn add_keys(edit self, _id: Text, row: Coffee) { @name.add(row.name_key()) }
+}
+
+pub type Coffees = store.Table<Text, Coffee, store.InMemory, CoffeeIndexes>
+
 pub data ComparisonIndexes {
   status: store.Index<Text>,
   delivery: store.Index<Text>,
@@ -27,7 +36,7 @@ pub ComparisonIndexes is store.Indexes<Text, Comparison> {
 
 pub type State {
   pub people: store.Table<Text, Person> = store.Table(),  // by member id
-  pub coffees: store.Table<Text, Coffee> = store.Table(),
+  pub coffees: Coffees = store.Table(),
   pub comparisons: store.Table<Text, Comparison, store.InMemory, ComparisonIndexes> = store.Table(),
   pub sessions: store.Table<Text, Session> = store.Table(),  // by member id
 
@@ -98,6 +107,16 @@ pub State is saved_state.Stored {
     kept_stocked_by_buyer =
       tx.keeps_rule("only a buyer adds coffee or writes it off", stocked_by_buyer)
     proved require kept_stocked_by_buyer
+
+    has_own_name = coffees.all_new_values(
+      before.coffees,
+      stock => stock.name_key(),
+      key => coffees.count_by(it => it.name, key) <= 1,
+    )
+
+    kept_has_own_name =
+      tx.keeps_rule("no coffee is given the name of another of its kind", has_own_name)
+    proved require kept_has_own_name
 
     planned_by_buyer = comparisons.all_changes(before.comparisons, (_, was, now) => {
       is_buyer or was?.is_canceled == now?.is_canceled

@@ -34,6 +34,22 @@ test "only a buyer adds coffee or writes it off" {
     == "only a buyer adds coffee or writes it off"
 }
 
+test "no coffee is given the name of another of its kind" {
+  rule = "no coffee is given the name of another of its kind"
+  var before = planned()
+  twin = Coffee(" HUILA", :sample, 1)
+  expect broken_rule(before, "ana", state => state.coffees.put("twin", twin)) == rule
+  expect broken_rule(before, "ana", state => {
+    for id in ["one", "two"] { state.coffees.put(id, Coffee("Cauca", :sample, 1)) }
+  }) == rule
+
+  // Twins that are already stored can still change.
+  before.coffees.put("twin", twin)
+  expect broken_rule(before, "ana", state => {
+    _ = state.coffees.update("twin", stock => stock.adjust(5))
+  }) == ""
+}
+
 const plan = Plan {
   sample_id: "sample",
   delivery_id: "delivery",
