@@ -39,6 +39,8 @@
 15. Only the admin sets someone else's password. A replaced password, or a token from before it was
     replaced, lets nobody in.
 16. A remake within a plan's `spare_trays` is never short of coffee.
+17. No new coffee has the name of another of its kind, ignoring case and spaces at either end. Twins
+    from before this rule stay, and work as any others do.
 
 ## Other rules
 - A plan is refused if even a perfect score couldn't reach its significance, as with two trays at
@@ -50,6 +52,8 @@
   `spare_trays`.
 - Each person either prepares or tastes in a comparison, whichever they do first. They may do the
   other job in another comparison.
+- Coffees' names are compared by Unicode's default case folding, so `ß` is `ss`, but the Turkish `ı`
+  isn't `I`. An accented letter is the same whether it's typed as one character or two.
 - Grams have two decimal places. A cup takes up to 1,000, and a coffee up to a thousand tonnes.
 - Planning sets aside enough of both coffees for any keys, and is refused if they're short. That's
   nine cups of each for six trays, and two for each spare. `grams_left` is what's free for other plans

@@ -112,6 +112,10 @@ The score is within tolerance when that share, its `p_value`, is no more than th
 Plan exactly the trays that were advised. With 54 here, 24 right would be inconclusive. And since a
 lot that's retried often enough passes by luck, look at its history, `GET /comparisons?delivery_id=…`.
 
+A lot can't shed that history by being entered again under its name, whatever the case or the spaces
+at either end. **Other spellings get through,** such as `Narino lot 7` or `Nariño lot 07` for
+`Nariño lot 7`.
+
 ## Routes
 | Route | Who | What it takes or does |
 |-|-|-|
@@ -120,7 +124,7 @@ lot that's retried often enough passes by luck, look at its history, `GET /compa
 | `GET /people`, `PUT /people/:id/duties` | admin | `duties`, a list of `buyer`, `preparer` and `taster` |
 | `PUT /people/:id/password` | admin | `password`, for anyone but the admin. Returns their `id`, `name` and `duties` |
 | `PUT /me/password` | any member but the admin | `old_password` and `password`. Returns a new `token` |
-| `POST /coffees` | buyer | `name`, `kind` (`sample` or `delivery`) and `grams` |
+| `POST /coffees` | buyer | `name`, `kind` (`sample` or `delivery`) and `grams`. It's `name_taken` if another of its kind has that name |
 | `POST /coffees/:id/adjustments` | buyer | `grams` to add, or to write off if negative |
 | `GET /coffees`, `GET /coffees/:id` | buyer, preparer | `grams_left`, `grams_set_aside` and `grams_used` |
 | `GET /advice` | any duty | `?tolerance=` and `grams_per_cup`, and perhaps `miss_risk`, `significance`, `trays_per_taster` and `spare_trays`. It's `too_many_trays` if no number up to 500 is enough |
@@ -192,6 +196,7 @@ told to pour in each cup, a verdict's numbers and the advice.
 - Only the admin gives out duties, and only a buyer stocks, plans or cancels.
 - A tray is claimed, made ready or picked only in the caller's own name, and under the right duty.
   Only a buyer or the preparer who still holds it discards it, and never whoever holds it to taste.
+- No coffee is given the name of another of its kind. Which names count as the same is only tested.
 - No comparison is removed. Its plan, its orders and its tasted trays never change, and a finished or
   canceled one doesn't change at all.
 - Each coffee's grams set aside and used move by just as much as its comparisons' do.

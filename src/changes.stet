@@ -39,13 +39,7 @@ pub fn change_comparison<T: Owned>(
   outcome
 }
 
-fn rebook(
-  edit coffees: Coffees,
-  plan: Plan,
-  kind: Kind,
-  was: Booking,
-  now: Booking,
-) {
+fn rebook(edit coffees: Coffees, plan: Plan, kind: Kind, was: Booking, now: Booking) {
   id = plan.coffee_id(kind)
   var stock = coffees.get(id) else fail refusals.no_such_coffee(kind)
   if stock.kind != kind { fail refusals.no_such_coffee(kind) }

@@ -59,6 +59,10 @@ fn create(caller: SignedIn<Text>, request: Request, new: NewCoffee) -> Response 
   database.write(request, caller, (state, tx) => {
     access.require_duty(state, tx.user_id, [:buyer])
     (id, stock) = (tx.new_id(), Coffee(new.name, new.kind, new.grams))
+    if state.coffees.count_by(it => it.name, stock.name_key()) > 0 {
+      fail error.conflict("Another coffee of that kind has that name.", "name_taken")
+    }
+
     state.coffees.insert(id, stock)
     Created(reply_for(id, stock)).respond()
   })

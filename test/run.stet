@@ -41,8 +41,8 @@ fn hire(admin: web.Client, name: Str, duty: Str) -> web.Client {
   member.api
 }
 
-fn add_coffee(buyer: web.Client, kind: Str) -> Text {
-  body = json.object().put("name", "Huila").put("kind", kind).put("grams", 10_000).finish()
+fn add_coffee(buyer: web.Client, name: Str, kind: Str) -> Text {
+  body = json.object().put("name", name).put("kind", kind).put("grams", 10_000).finish()
   buyer.post_json<Added>("/coffees", body).id
 }
 
@@ -50,7 +50,7 @@ fn add_coffee(buyer: web.Client, kind: Str) -> Text {
 fn run_comparison(edit server: exec.Child, team: Str, take terms: json.Writer) -> Verdict {
   admin = enter("login", "admin").api
   (buyer, preparer) = (hire(admin, "{team}-ana", "buyer"), hire(admin, "{team}-pia", "preparer"))
-  (sample, delivery) = (add_coffee(buyer, "sample"), add_coffee(buyer, "delivery"))
+  (sample, delivery) = (add_coffee(buyer, team, "sample"), add_coffee(buyer, team, "delivery"))
   plan = terms.put("sample_id", sample).put("delivery_id", delivery)
   id = buyer.post_json<Added>(
     "/comparisons",
