@@ -1678,7 +1678,7 @@ fn set_up_team(name: Str) -> Customer {
   for _ in 0..4 { _ = set_out(preparer, path) }
   guess(taster, path)
   _ = preparer.post("{path}/trays/4/discard", "")
-  _ = preparer.post("{path}/prepare", "")
+  for _ in 0..2 { _ = preparer.post("{path}/prepare", "") }
   _ = taster.post("{path}/taste", "")
 
   var refused = List<(TestClient, Text)>()
