@@ -5,13 +5,6 @@
   tokens if the password is the same. But a start can't read the hash that server/members keeps, so
   it compares with one of its own, which older data doesn't have. The first start with both settings
   therefore counts the password as changed, since guessing the other way would break rule 15.
-- The ticket asks for a panel's `correct` from planning onward, but it's left out until the comparison
-  has finished. While it's open, a taster who read it after each pick would learn keys, and so rule
-  orders out for the trays to come (rule 2). That goes for buyers too, since a buyer may taste, and a
-  running score can tell the verdict early (rule 4). Is that what the owner wants?
-- Should a canceled comparison's panel have `correct`? It doesn't, since canceling five right picks of
-  six would then tell the verdict (rule 4), and a canceled comparison has never shown its keys. Nobody
-  tastes its trays afterward, so showing it would spoil no tasting.
 
 ## Rules that must always hold
 1. Nobody tastes a tray that they prepared.
@@ -41,6 +34,7 @@
 16. A remake within a plan's `spare_trays` is never short of coffee.
 17. No new coffee has the name of another of its kind, ignoring case and spaces at either end. Twins
     from before this rule stay, and work as any others do.
+18. Only a finished comparison's panel has `correct`. An open or canceled one has it for nobody.
 
 ## Other rules
 - A plan is refused if even a perfect score couldn't reach its significance, as with two trays at

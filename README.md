@@ -187,6 +187,7 @@ told to pour in each cup, a verdict's numbers and the advice.
 
 **The panel's reply** (src/panel_routes.stet):
 - It's refused exactly when the caller has no duty or the comparison doesn't exist.
+- Its rows have `correct` exactly when the comparison has finished.
 - A buyer's panel of a finished comparison agrees with its verdict. The `picks` add up to the planned
   trays, `correct` adds up to the score, and the rows with a pick are as many as the verdict's tasters.
 - Anyone who isn't a buyer gets at most one row, and it's in their own name. That each row has its own

@@ -32,6 +32,11 @@ pub fn answer_show(state: State, member_id: Str, id: Str) -> PanelReply {
     result.panel.size <= 1 and every row in result.panel { row.taster == state.name_of(member_id) }
   }
 
+  // Only a finished comparison's panel has scores.
+  claim if succeeds and state.comparisons.row(id) is some(shown) {
+    every row in result.panel { (row.correct is not none) == (shown.status() is :finished) }
+  }
+
   // A buyer's panel agrees with the verdict.
   claim if succeeds
       and state.is_buyer(member_id)
