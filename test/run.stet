@@ -1,5 +1,5 @@
 // Runs the largest comparison through the built server, with real sockets and files, and kills the
-// server halfway. It does that without a tolerance, and then with one.
+// server halfway. It does that without a tolerance, and then with one and the most spares.
 import exec
 import json { Json }
 import web
@@ -42,7 +42,7 @@ fn hire(admin: web.Client, name: Str, duty: Str) -> web.Client {
 }
 
 fn add_coffee(buyer: web.Client, name: Str, kind: Str) -> Text {
-  body = json.object().put("name", name).put("kind", kind).put("grams", 10_000).finish()
+  body = json.object().put("name", name).put("kind", kind).put("grams", 20_000).finish()
   buyer.post_json<Added>("/coffees", body).id
 }
 
@@ -86,7 +86,7 @@ fn run_comparison(edit server: exec.Child, team: Str, take terms: json.Writer) -
 
   stocks = [sample, delivery].map(coffee => buyer.get_json<Coffee>("/coffees/{coffee}"))
   if stocks.sum(stock => stock.grams_used) != 15_000
-      or stocks.sum(stock => stock.grams_left) != 5000 {
+      or stocks.sum(stock => stock.grams_left) != 25_000 {
     panic("the grams don't add up")
   }
 
@@ -98,7 +98,7 @@ fn main() {
   plain = run_comparison(edit server, "plain", json.object())
   if plain.finding != "different" { panic("the finding is wrong") }
 
-  terms = json.object().put("tolerance", 0.1).put("trays_per_taster", 6)
+  terms = json.object().put("tolerance", 0.1).put("trays_per_taster", 6).put("spare_trays", 500)
   tolerant = run_comparison(edit server, "tolerant", terms)
   if tolerant.finding != "slightly_different" { panic("the finding with a tolerance is wrong") }
   similarity = tolerant.similarity else panic("no similarity")
