@@ -1,5 +1,4 @@
 // Who the admin is, and their password. Both come from the settings, at each start.
-import error
 import settings
 import server/account
 import server/config
@@ -62,12 +61,8 @@ fn appoint(name: Str) {
     if named is some(admin) {
       members.set_password(edit tx, admin.id, password, permission, database)
     } else {
-      added = members.add_account(
-        edit tx,
-        name,
-        password,
-        database,
-      ) catch error.Error { status: 400, .. } {
+      added = members.add_account(edit tx, name, password, database) catch e {
+        if e.status != 400 { fail e }
         fail config.invalid("ADMIN_NAME", "it isn't a name that a member may have")
       }
 
