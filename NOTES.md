@@ -84,7 +84,8 @@
   canceled one never shows anyone else's.
 - A server with no accounts doesn't start if the admin's name or password is bad. No server starts if
   it can't save a new admin or password.
-- A password has 8 to 4,096 characters, and isn't a common one or the member's own name.
+- A password has at least 8 characters and at most 4,096 bytes, and isn't a common one or the member's
+  own name. That goes for the admin's too.
 - A wrong `old_password` gets 403 `bad_password`, and either route gets 403 `set_at_start` for the
   admin's account. Setting the password that someone already has ends their tokens too.
 - The admin has no duties unless they give themselves some. Accounts, coffees and comparisons are never

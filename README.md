@@ -48,19 +48,20 @@ buyer can, as after a spill. **Buyers, don't discard a tray for a taster who's m
 the guesses left out, a good lot looks different.
 
 ## The admin, and passwords
-After each start, `ADMIN_NAME` is the only admin, and `ADMIN_PASSWORD` is their password. A new
-password ends their old tokens. A new name makes a new account, and the earlier admin becomes an
-ordinary member who keeps their duties.
+After a start with both settings, `ADMIN_NAME` is the only admin, and `ADMIN_PASSWORD` is their
+password. A new password ends their old tokens. A new name makes a new account, and the earlier admin
+becomes an ordinary member who keeps their duties. On data from before this rule, the first such start
+signs the admin out even if the password is the same.
 
 No account changes if `ADMIN_NAME` isn't set. Nor does any if it's an ordinary member's name, even an
 earlier admin's, or if the password isn't acceptable. The log then says why, in a line with "no
 account was changed", so **look at the log after changing either setting.**
 
-If someone forgets their password, the admin sets a new one with `PUT /people/:id/password`. Don't give
-duties to a second account instead, since the rules take it for another person. They can then choose
-their own with `PUT /me/password`. Either way their old password and tokens stop working, and they keep
-everything else. **The admin is trusted with this,** since it lets them log in as anyone, and so read
-a preparer's keys.
+If someone forgets their password, don't give duties to a second account, which the rules would take
+for another person. The admin sets a new password with `PUT /people/:id/password`. **The admin is
+trusted with this,** since it lets them log in as anyone, and so read a preparer's keys. Members change
+their own with `PUT /me/password`. Either way the old password and all earlier tokens stop working, and
+the member keeps everything else.
 
 ## How each taster did
 ```sh
