@@ -1,5 +1,6 @@
 // These tests run the real server on a simulated network, disk and clock.
-import json
+import format
+import json { Json }
 import tasks
 import server/access_test { Customer }
 import server/request_search
@@ -169,7 +170,7 @@ fn change_password(caller: TestClient, old_password: Str, password: Str) -> Repl
 
 test "a preparer who forgets her password gets her own account back" with scenarios {
   with_server(() => {
-    Lab { pia, path, .. } = open_lab(3)
+    Lab { pia, path, .. } = open_lab(Terms { trays: 3 })
     id = id_of(pia)
     _ = pia.post("{path}/prepare", "")
     expect set_password(log_in("admin"), id, "a new password").body
@@ -195,8 +196,7 @@ test "a preparer who forgets her password gets her own account back" with scenar
 
 test "a taster keeps their tray, share and session through a new password" with scenarios {
   with_server(() => {
-    var lab = open_lab(3)
-    _ = lab.replan(`"trays":3,"trays_per_taster":1`)
+    lab = open_lab(Terms { trays: 3, trays_per_taster: 1 })
     for _ in 0..2 { _ = set_out(lab.pia, lab.path) }
     tray = lab.tito.post("{lab.path}/taste", "")
     me = lab.tito.get("/me")
@@ -478,35 +478,44 @@ fn add_lots(buyer: TestClient, grams: Int, which: Str = "first") -> Lots {
   }
 }
 
-// Asks for a comparison with ten grams in each cup.
-fn try_to_plan(buyer: TestClient, lots: Lots, trays: Int) -> Reply {
-  body = json.object().put("sample_id", lots.sample).put("delivery_id", lots.delivery)
-  buyer.post("/comparisons", body.put("trays", trays).put("grams_per_cup", 10).finish())
+// All of a plan but its coffees. These may be out of range, and one that's none isn't sent.
+data Terms is Json {
+  trays: Int,
+  grams_per_cup: F64 = 10.0,
+  significance: F64? = none,
+  tolerance: F64? = none,
+  miss_risk: F64? = none,
+  trays_per_taster: Int? = none,
+  spare_trays: Int? = none,
 }
 
-fn plan_strictly(buyer: TestClient, lots: Lots) -> Text {
-  body = json.object()
-    .put("sample_id", lots.sample)
-    .put("delivery_id", lots.delivery)
-    .put("trays", 6)
-    .put("grams_per_cup", 8.25)
-    .put("significance", 0.01)
-  "/comparisons/{buyer.post("/comparisons", body.finish()).text_at("id")}"
+data PlanRequest is Json { sample_id: Text, delivery_id: Text, terms: format.Flat<Terms> }
+
+fn try_to_plan(buyer: TestClient, lots: Lots, terms: Terms) -> Reply {
+  body = PlanRequest {
+    sample_id: lots.sample,
+    delivery_id: lots.delivery,
+    terms: format.Flat(terms),
+  }
+
+  buyer.post("/comparisons", json.encode(body))
 }
+
+fn path_of(planned: Reply) -> Text { "/comparisons/{planned.text_at("id")}" }
 
 // Returns the new comparison's path.
-fn plan(buyer: TestClient, lots: Lots, trays: Int) -> Text {
-  "/comparisons/{try_to_plan(buyer, lots, trays).text_at("id")}"
+fn plan(buyer: TestClient, lots: Lots, terms: Terms) -> Text {
+  path_of(try_to_plan(buyer, lots, terms))
 }
 
 test "a plan sets coffee aside, and canceling gives it back" with scenarios {
   with_server(() => {
     ana = hire("ana", ["buyer"])
     lots = add_lots(ana, 100)
-    path = plan(ana, lots, 6)
+    path = plan(ana, lots, Terms { trays: 6 })
     expect ana.get(path).json_at("significance") == "0.050"
     expect stock_of(ana, lots.sample) == "10.00 90.00 0.00"
-    expect refusal(try_to_plan(ana, lots, 3)) == "409 not_enough_coffee"
+    expect refusal(try_to_plan(ana, lots, Terms { trays: 3 })) == "409 not_enough_coffee"
     expect ana.post("/coffees/{lots.sample}/adjustments", `{"grams":-11}`).status() == 409
     expect ana.get("/comparisons?status=open").int_at("comparisons.size") == 1
 
@@ -522,14 +531,16 @@ test "a plan that can't work is refused, and takes no coffee" with scenarios {
   with_server(() => {
     ana = hire("ana", ["buyer"])
     lots = add_lots(ana, 100)
-    expect refusal(try_to_plan(ana, lots, 2)) == "400 too_few_trays"
-    expect try_to_plan(ana, lots, 501).status() == 400
-    expect refusal(try_to_plan(ana, Lots { ..lots, sample: "x" }, 3)) == "400 no_such_sample"
+    expect refusal(try_to_plan(ana, lots, Terms { trays: 2 })) == "400 too_few_trays"
+    expect try_to_plan(ana, lots, Terms { trays: 501 }).status() == 400
+    expect refusal(try_to_plan(ana, Lots { ..lots, sample: "x" }, Terms { trays: 3 }))
+      == "400 no_such_sample"
     itself = Lots { ..lots, delivery: lots.sample }
-    expect refusal(try_to_plan(ana, itself, 3)) == "400 no_such_delivery"
+    expect refusal(try_to_plan(ana, itself, Terms { trays: 3 })) == "400 no_such_delivery"
     scarce = Lots { ..lots, delivery: add_coffee(ana, "delivery", 59, "second") }
-    expect refusal(try_to_plan(ana, scarce, 3)) == "409 not_enough_coffee"
-    expect refusal(try_to_plan(hire("beto", ["taster"]), lots, 3)) == "403 not_your_duty"
+    expect refusal(try_to_plan(ana, scarce, Terms { trays: 3 })) == "409 not_enough_coffee"
+    expect refusal(try_to_plan(hire("beto", ["taster"]), lots, Terms { trays: 3 }))
+      == "403 not_your_duty"
     expect stock_of(ana, lots.sample) == "100.00 0.00 0.00"
   })
 }
@@ -538,7 +549,10 @@ test "two buyers can't both plan with the last of a sample" with scenarios {
   with_server(() => {
     buyers = [hire("ana", ["buyer"]), hire("beto", ["buyer"])]
     lots = add_lots(buyers[0], 100)
-    replies = simulate(only: [], () => tasks.map_index(2, i => try_to_plan(buyers[i], lots, 6)))
+    replies = simulate(only: [], () => tasks.map_index(2, i => try_to_plan(buyers[i], lots, Terms {
+      trays: 6,
+    })))
+
     expect replies.map(reply => reply.status()).sorted() == [201, 409]
   })
 }
@@ -554,7 +568,7 @@ test "a preparer is told what to pour, and nobody else is" with scenarios {
   with_server(() => {
     (ana, pia, pedro) =
       (hire("ana", ["buyer"]), hire("pia", ["preparer"]), hire("pedro", ["preparer"]))
-    path = plan(ana, add_lots(ana, 100), 3)
+    path = plan(ana, add_lots(ana, 100), Terms { trays: 3 })
     expect refusal(ana.post("{path}/prepare", "")) == "403 not_your_duty"
     tray = pia.post("{path}/prepare", "")
     expect tray.status() == 201 and tray.json_at("cups.0.grams") == "10.00"
@@ -581,7 +595,7 @@ test "preparers who claim at once get different trays, and no more than were pla
   with_server(() => {
     (ana, preparers) =
       (hire("ana", ["buyer"]), [hire("pia", ["preparer"]), hire("pedro", ["preparer"])])
-    path = plan(ana, add_lots(ana, 100), 6)
+    path = plan(ana, add_lots(ana, 100), Terms { trays: 6 })
     replies =
       simulate(only: [], () => tasks.map_index(7, i => preparers[i % 2].post("{path}/prepare", "")))
     trays = replies.filter(reply => reply.status() == 201)
@@ -597,7 +611,7 @@ test "each tray gets luck of its own, in every comparison" with scenarios {
     lots = add_lots(ana, 10_000)
     var firsts = Set<Text>(), pairs = Set<Text>(), codes = Set<Text>()
     for _ in 0..60 {
-      path = plan(ana, lots, 3)
+      path = plan(ana, lots, Terms { trays: 3 })
       trays = [pia.post("{path}/prepare", ""), pia.post("{path}/prepare", "")]
       firsts.add(key_of(trays[0]))
       pairs.add(trays.map(key_of).join(" "))
@@ -612,14 +626,23 @@ test "each tray gets luck of its own, in every comparison" with scenarios {
 
 // ## Tasting
 
-// Ana has planned the comparison at `path`, which Pia may prepare and Tito may taste.
-data Lab { ana: TestClient, pia: TestClient, tito: TestClient, lots: Lots, path: Text }
+// Ana has planned the comparison at `path`. Pia and Tito may each prepare or taste.
+data Lab {
+  ana: TestClient,
+  pia: TestClient,
+  tito: TestClient,
+  lots: Lots,
+  planned: Reply,  // what Ana was told when she planned it
+  path: Text,
+}
 
-fn open_lab(trays: Int) -> Lab {
+// Each coffee starts with this many grams.
+fn open_lab(terms: Terms, grams: Int = 1000) -> Lab {
   ana = hire("ana", ["buyer"])
-  lots = add_lots(ana, 1000)
+  lots = add_lots(ana, grams)
   (pia, tito) = (hire("pia", ["preparer", "taster"]), hire("tito", ["preparer", "taster"]))
-  Lab { ana, pia, tito, lots, path: plan(ana, lots, trays) }
+  planned = try_to_plan(ana, lots, terms)
+  Lab { ana, pia, tito, lots, path: path_of(planned), planned }
 }
 
 // Claims a tray and marks it ready. The reply has its key.
@@ -640,7 +663,7 @@ fn stray_code(tray: Reply) -> Int {
 
 test "a taster gets only the codes, and picks once" with scenarios {
   with_server(() => {
-    Lab { ana, pia, tito, path, .. } = open_lab(3)
+    Lab { ana, pia, tito, path, .. } = open_lab(Terms { trays: 3 })
     _ = pia.post("{path}/prepare", "")
     expect refusal(tito.post("{path}/taste", "")) == "409 nothing_to_taste"
     prepared = set_out(pia, path)
@@ -663,7 +686,7 @@ test "a taster gets only the codes, and picks once" with scenarios {
 
 test "each person stays on one side of a comparison, and may swap in the next" with scenarios {
   with_server(() => {
-    Lab { ana, pia, tito, lots, path } = open_lab(6)
+    Lab { ana, pia, tito, lots, path, .. } = open_lab(Terms { trays: 6 })
     _ = set_out(pia, path)
     expect refusal(pia.post("{path}/taste", "")) == "403 prepared_here"
     expect tito.post("{path}/taste", "").status() == 200
@@ -673,7 +696,7 @@ test "each person stays on one side of a comparison, and may swap in the next" w
     _ = set_out(hire("pedro", ["preparer"]), path)
     expect refusal(pia.post("{path}/taste", "")) == "403 prepared_here"
 
-    next = plan(ana, lots, 6)
+    next = plan(ana, lots, Terms { trays: 6 })
     _ = set_out(tito, next)
     expect pia.post("{next}/taste", "").status() == 200
   })
@@ -681,7 +704,7 @@ test "each person stays on one side of a comparison, and may swap in the next" w
 
 test "two tasters can't both get one tray" with scenarios {
   with_server(() => {
-    lab = open_lab(3)
+    lab = open_lab(Terms { trays: 3 })
     _ = set_out(lab.pia, lab.path)
     tasters = [lab.tito, hire("tere", ["taster"])]
     replies =
@@ -692,7 +715,7 @@ test "two tasters can't both get one tray" with scenarios {
 
 test "nobody gets on both sides by asking for both at once" with scenarios {
   with_server(() => {
-    lab = open_lab(3)
+    lab = open_lab(Terms { trays: 3 })
     _ = set_out(lab.pia, lab.path)
     steps = ["prepare", "taste"]
     replies =
@@ -711,8 +734,8 @@ fn guess(taster: TestClient, path: Str) {
 
 test "a taster rests for an hour after six trays, in whichever comparisons" with scenarios {
   with_server(() => {
-    Lab { ana, pia, tito, lots, path } = open_lab(6)
-    other = plan(ana, lots, 6)
+    Lab { ana, pia, tito, lots, path, .. } = open_lab(Terms { trays: 6 })
+    other = plan(ana, lots, Terms { trays: 6 })
     for _ in 0..4 { _ = [set_out(pia, path), set_out(pia, other)] }
     for each_path in [path, other, path, other, path] { guess(tito, each_path) }
     expect tito.get("/me").int_at("session_trays_left") == 1
@@ -736,8 +759,8 @@ test "a taster rests for an hour after six trays, in whichever comparisons" with
 
 test "a taster holds one tray at a time, and canceling frees them" with scenarios {
   with_server(() => {
-    Lab { ana, pia, tito, lots, path } = open_lab(6)
-    paths = [path, path, plan(ana, lots, 6)]
+    Lab { ana, pia, tito, lots, path, .. } = open_lab(Terms { trays: 6 })
+    paths = [path, path, plan(ana, lots, Terms { trays: 6 })]
     for each_path in paths { _ = set_out(pia, each_path) }
     replies = simulate(only: [], () => tasks.map_index(3, i => tito.post("{paths[i]}/taste", "")))
     expect replies.filter(reply => reply.status() != 200).map(refusal)
@@ -765,7 +788,7 @@ fn Lab.run_tray(self, is_right: Bool) -> Reply {
 test "five of six is a difference and four isn't, and neither is told early" with scenarios {
   (correct, finding, ways) = each((5, "different", "13"), (4, "no_difference_found", "73"))
   with_server(() => {
-    lab = open_lab(6)
+    lab = open_lab(Terms { trays: 6 })
     for tray in 0..6 {
       expect not lab.ana.get(lab.path).contains("verdict")
       expect stock_of(lab.ana, lab.lots.sample) == "910.00 90.00 0.00"
@@ -790,18 +813,16 @@ test "five of six is a difference and four isn't, and neither is told early" wit
 
 test "the plan's own significance and dose are used" with scenarios {
   with_server(() => {
-    var lab = open_lab(6)
-    lots = add_lots(lab.ana, 100, "second")
-    lab.path = plan_strictly(lab.ana, lots)
+    lab = open_lab(Terms { trays: 6, grams_per_cup: 8.25, significance: 0.01 }, grams: 100)
     for tray in 0..6 { _ = lab.run_tray(is_right: tray < 5) }
     expect lab.ana.get(lab.path).text_at("verdict.finding") == "no_difference_found"
-    expect stock_of(lab.ana, lots.delivery) == "25.75 0.00 74.25"
+    expect stock_of(lab.ana, lab.lots.delivery) == "25.75 0.00 74.25"
   })
 }
 
 test "canceling a winning streak gives no verdict, and shows no keys" with scenarios {
   with_server(() => {
-    lab = open_lab(6)
+    lab = open_lab(Terms { trays: 6 })
     for _ in 0..5 { _ = lab.run_tray(is_right: true) }
     expect not lab.ana.post("{lab.path}/cancel", "").contains("verdict")
     trays = lab.ana.get("{lab.path}/trays")
@@ -812,7 +833,7 @@ test "canceling a winning streak gives no verdict, and shows no keys" with scena
 
 test "nobody can tell whether a pick was right before the end" with scenarios {
   two_worlds.run(with_server, worlds => {
-    Lab { ana, pia, tito, path, .. } = open_lab(3)
+    Lab { ana, pia, tito, path, .. } = open_lab(Terms { trays: 3 })
     prepared = set_out(pia, path)
     tray = tito.post("{path}/taste", "")
     odd = prepared.int_at("odd_code")
@@ -829,19 +850,6 @@ test "nobody can tell whether a pick was right before the end" with scenarios {
 }
 
 // ## Matching
-
-// Asks for a comparison with ten grams in each cup, and these other members of its JSON.
-fn Lab.try_plan(self, fields: Str) -> Reply {
-  ids = "\"sample_id\":\"{@lots.sample}\",\"delivery_id\":\"{@lots.delivery}\""
-  @ana.post("/comparisons", "\{{ids},\"grams_per_cup\":10,{fields}}")
-}
-
-// Plans such a comparison, and moves the lab on to it.
-fn Lab.replan(edit self, fields: Str) -> Reply {
-  planned = @try_plan(fields)
-  @path = "/comparisons/{planned.text_at("id")}"
-  planned
-}
 
 // Runs every tray, with this many right picks, and returns the finished comparison.
 fn Lab.finish(self, correct: Int) -> Reply {
@@ -861,8 +869,8 @@ test "a tie is a match, and the scores between the two tests are inconclusive" w
   (correct, finding) =
     each((0, "match"), (1, "inconclusive"), (2, "inconclusive"), (3, "different"))
   with_server(() => {
-    var lab = open_lab(3)
-    expect cutoffs(lab.replan(`"trays":3,"tolerance":0.25,"miss_risk":0.125`)) == (3, 0)
+    lab = open_lab(Terms { trays: 3, tolerance: 0.25, miss_risk: 0.125 })
+    expect cutoffs(lab.planned) == (3, 0)
     finished = lab.finish(correct)
     expect finished.text_at("verdict.finding") == finding and cutoffs(finished) == (3, 0)
     if correct == 0 {
@@ -873,15 +881,11 @@ test "a tie is a match, and the scores between the two tests are inconclusive" w
 }
 
 test "a difference that's within tolerance is slight" with scenarios {
-  (risk, within_up_to, correct, finding) = each(
-    (`"miss_risk":0.271`, 2, 2, "slightly_different"),
-    (`"miss_risk":0.27`, 1, 2, "different"),
-    (`"miss_risk":0.27`, 1, 1, "match"),
-  )
+  (miss_risk, within_up_to, correct, finding) =
+    each((0.271, 2, 2, "slightly_different"), (0.27, 1, 2, "different"), (0.27, 1, 1, "match"))
   with_server(() => {
-    var lab = open_lab(3)
-    planned = lab.replan(`"trays":3,"significance":0.3,"tolerance":0.85,` + risk)
-    expect cutoffs(planned) == (2, within_up_to)
+    lab = open_lab(Terms { trays: 3, significance: 0.3, tolerance: 0.85, miss_risk })
+    expect cutoffs(lab.planned) == (2, within_up_to)
     finished = lab.finish(correct)
     expect finished.text_at("verdict.finding") == finding
     if correct == 2 {
@@ -892,13 +896,12 @@ test "a difference that's within tolerance is slight" with scenarios {
 }
 
 test "the miss risk is 0.1 unless the plan gives one" with scenarios {
-  (risk, shown, within_up_to, finding) =
-    each(("", "0.100", 1, "inconclusive"), (`,"miss_risk":0.101`, "0.101", 2, "match"))
+  (miss_risk, shown, within_up_to, finding) =
+    each((none, "0.100", 1, "inconclusive"), (some(0.101), "0.101", 2, "match"))
   with_server(() => {
-    var lab = open_lab(3)
-    planned = lab.replan(`"trays":6,"tolerance":0.5` + risk)
-    expect planned.json_at("tolerance") == "0.50" and planned.json_at("miss_risk") == shown
-    expect cutoffs(planned) == (5, within_up_to)
+    lab = open_lab(Terms { trays: 6, tolerance: 0.5, miss_risk })
+    expect lab.planned.json_at("tolerance") == "0.50" and lab.planned.json_at("miss_risk") == shown
+    expect cutoffs(lab.planned) == (5, within_up_to)
     kill()
     start([])
     finished = lab.finish(2)
@@ -910,7 +913,7 @@ test "the miss risk is 0.1 unless the plan gives one" with scenarios {
 
 test "without a tolerance, nothing is said of similarity" with scenarios {
   with_server(() => {
-    finished = open_lab(6).finish(2)
+    finished = open_lab(Terms { trays: 6 }).finish(2)
     expect finished.text_at("verdict.finding") == "no_difference_found"
     for field in ["similarity", "tolerance", "miss_risk", "different_from", "within_up_to"] {
       expect not finished.contains(field)
@@ -921,28 +924,32 @@ test "without a tolerance, nothing is said of similarity" with scenarios {
 test "a tolerance that's out of range or out of reach is refused, and takes no coffee"
     with scenarios {
   with_server(() => {
-    lab = open_lab(3)
-    expect refusal(lab.try_plan(`"trays":3,"tolerance":0.25,"miss_risk":0.124`))
-      == "400 too_few_trays"
-    expect refusal(lab.try_plan(`"trays":2,"tolerance":0.99`)) == "400 too_few_trays"
-    for fields in [
-      `"tolerance":0`,
-      `"tolerance":1`,
-      `"tolerance":0.305`,
-      `"tolerance":0.3,"miss_risk":0`,
-      `"tolerance":0.3,"miss_risk":0.501`,
-      `"tolerance":0.3,"miss_risk":0.1005`,
-      `"miss_risk":0.1`,
+    ana = hire("ana", ["buyer"])
+    lots = add_lots(ana, 1000)
+    for terms in [
+      Terms { trays: 3, tolerance: 0.25, miss_risk: 0.124 },
+      Terms { trays: 2, tolerance: 0.99 },
     ] {
-      expect lab.try_plan(`"trays":12,` + fields).status() == 400
+      expect refusal(try_to_plan(ana, lots, terms)) == "400 too_few_trays"
     }
 
-    for id in [lab.lots.sample, lab.lots.delivery] {
-      expect stock_of(lab.ana, id) == "940.00 60.00 0.00"
+    for terms in [
+      Terms { trays: 12, tolerance: 0.0 },
+      Terms { trays: 12, tolerance: 1.0 },
+      Terms { trays: 12, tolerance: 0.305 },
+      Terms { trays: 12, tolerance: 0.3, miss_risk: 0.0 },
+      Terms { trays: 12, tolerance: 0.3, miss_risk: 0.501 },
+      Terms { trays: 12, tolerance: 0.3, miss_risk: 0.1005 },
+      Terms { trays: 12, miss_risk: 0.1 },
+    ] {
+      expect try_to_plan(ana, lots, terms).status() == 400
     }
 
-    expect lab.try_plan(`"trays":12,"tolerance":0.01,"miss_risk":0.5`).status() == 201
-    expect lab.try_plan(`"trays":12,"tolerance":0.99,"miss_risk":0.001`).status() == 201
+    for id in [lots.sample, lots.delivery] { expect stock_of(ana, id) == "1000.00 0.00 0.00" }
+
+    for (tolerance, miss_risk) in [(0.01, 0.5), (0.99, 0.001)] {
+      expect try_to_plan(ana, lots, Terms { trays: 12, tolerance, miss_risk }).status() == 201
+    }
   })
 }
 
@@ -995,10 +1002,9 @@ test "advice has a plan's ranges" with scenarios {
 test "a plan made as advised takes that much coffee, and is never inconclusive" with scenarios {
   correct = each(0..=4)
   with_server(() => {
-    var lab = open_lab(3)
-    lab.lots = add_lots(lab.ana, 70, "second")
+    lab = open_lab(Terms { trays: 4, tolerance: 0.8, significance: 0.2 }, grams: 70)
     expect advice_for(lab.ana, "tolerance=0.8&significance=0.2&grams_per_cup=10") == "4 3 2 70.00 1"
-    expect cutoffs(lab.replan(`"trays":4,"tolerance":0.8,"significance":0.2`)) == (3, 2)
+    expect cutoffs(lab.planned) == (3, 2)
     expect stock_of(lab.ana, lab.lots.sample) == "0.00 70.00 0.00"
     expect lab.finish(correct).text_at("verdict.finding")
       == if correct < 3 { "match" } else { "different" }
@@ -1009,8 +1015,8 @@ test "a plan made as advised takes that much coffee, and is never inconclusive" 
 
 test "a discarded tray is remade in the same order, with more coffee" with scenarios {
   with_server(() => {
-    lab = open_lab(6)
-    Lab { ana, pia, tito, lots, path } = lab
+    lab = open_lab(Terms { trays: 6 })
+    Lab { ana, pia, tito, lots, path, .. } = lab
     spilled = set_out(pia, path)
     expect refusal(tito.post("{path}/trays/1/discard", "")) == "403 not_your_tray"
     expect pia.post("{path}/trays/1/discard", "").text_at("stage") == "discarded"
@@ -1039,7 +1045,7 @@ test "a discarded tray is remade in the same order, with more coffee" with scena
 
 test "a buyer can discard an abandoned tray, which still counts for its taster" with scenarios {
   with_server(() => {
-    Lab { ana, pia, tito, path, .. } = open_lab(3)
+    Lab { ana, pia, tito, path, .. } = open_lab(Terms { trays: 3 })
     _ = set_out(pia, path)
     tray = tito.post("{path}/taste", "")
     expect refusal(pia.post("{path}/trays/1/discard", "")) == "403 not_your_tray"
@@ -1054,7 +1060,7 @@ test "a buyer can discard an abandoned tray, which still counts for its taster" 
 
 test "a taster can't skip a guess by discarding their tray" with scenarios {
   with_server(() => {
-    Lab { ana, pia, tito, path, .. } = open_lab(3)
+    Lab { ana, pia, tito, path, .. } = open_lab(Terms { trays: 3 })
     uma = hire("uma", ["taster"])
     for _ in 0..3 { _ = set_out(pia, path) }
     tray = tito.post("{path}/taste", "")
@@ -1071,7 +1077,7 @@ test "a taster can't skip a guess by discarding their tray" with scenarios {
 
 test "a buyer can discard any taster's tray but their own" with scenarios {
   with_server(() => {
-    Lab { ana, pia, tito, path, .. } = open_lab(3)
+    Lab { ana, pia, tito, path, .. } = open_lab(Terms { trays: 3 })
     id = ana.get("/me").text_at("id")
     set_duties(id, ["buyer", "taster"])
     for _ in 0..2 { _ = set_out(pia, path) }
@@ -1089,7 +1095,7 @@ test "a buyer can discard any taster's tray but their own" with scenarios {
 
 test "a remake never goes to someone who held a tray that it replaces" with scenarios {
   with_server(() => {
-    Lab { ana, pia, tito, path, .. } = open_lab(3)
+    Lab { ana, pia, tito, path, .. } = open_lab(Terms { trays: 3 })
     (tere, tomas) = (hire("tere", ["taster"]), hire("tomas", ["taster"]))
     for _ in 0..3 { _ = set_out(pia, path) }
     expect tito.post("{path}/taste", "").int_at("number") == 1
@@ -1130,48 +1136,30 @@ test "advice allows for spare trays, and a plan needs just that much coffee" wit
     expect ana.get("/advice?{query}").int_at("spare_trays") == 0
 
     lots = add_lots(ana, 693)
-    body = json.object()
-      .put("sample_id", lots.sample)
-      .put("delivery_id", lots.delivery)
-      .put("trays", 53)
-      .put("grams_per_cup", 8.25)
-      .put("tolerance", 0.3)
-      .put("spare_trays", 2)
-      .finish()
+    terms = Terms { trays: 53, grams_per_cup: 8.25, tolerance: 0.3, spare_trays: 2 }
     stock = "/coffees/{lots.sample}/adjustments"
     expect ana.post(stock, `{"grams":-0.01}`).status() == 200
-    expect refusal(ana.post("/comparisons", body)) == "409 not_enough_coffee"
+    expect refusal(try_to_plan(ana, lots, terms)) == "409 not_enough_coffee"
     expect ana.post(stock, `{"grams":0.01}`).status() == 200
-    expect ana.post("/comparisons", body).int_at("spare_trays") == 2
+    expect try_to_plan(ana, lots, terms).int_at("spare_trays") == 2
   })
 }
 
 test "spare trays are from 0 to 500, and 0 by default" with scenarios {
   with_server(() => {
-    lab = open_lab(3)
-    expect lab.ana.get(lab.path).int_at("spare_trays") == 0
-    for id in [lab.lots.sample, lab.lots.delivery] {
-      _ = lab.ana.post("/coffees/{id}/adjustments", `{"grams":10000}`)
-    }
-
+    ana = hire("ana", ["buyer"])
+    lots = add_lots(ana, 11_000)
+    expect ana.get(plan(ana, lots, Terms { trays: 3 })).int_at("spare_trays") == 0
     for (spares, advised, planned) in [
       (-1, 400, 400),
       (0, 200, 201),
       (500, 200, 201),
       (501, 400, 400),
     ] {
-      expect lab.ana.get("{some_advice}&spare_trays={spares}").status() == advised
-      expect lab.try_plan(`"trays":3,"spare_trays":` + "{spares}").status() == planned
+      expect ana.get("{some_advice}&spare_trays={spares}").status() == advised
+      expect try_to_plan(ana, lots, Terms { trays: 3, spare_trays: spares }).status() == planned
     }
   })
-}
-
-// Six trays and a spare, from just enough of each coffee.
-fn open_lab_with_spare() -> Lab {
-  var lab = open_lab(3)
-  lab.lots = add_lots(lab.ana, 110, "second")
-  _ = lab.replan(`"trays":6,"spare_trays":1`)
-  lab
 }
 
 fn Lab.stocks(self) -> List<Text> {
@@ -1186,7 +1174,7 @@ fn Lab.grams_used(self) -> Int {
 
 test "a spare that isn't poured goes back" with scenarios {
   with_server(() => {
-    lab = open_lab_with_spare()
+    lab = open_lab(Terms { trays: 6, spare_trays: 1 }, grams: 110)
     expect lab.stocks() == ["0.00 110.00 0.00", "0.00 110.00 0.00"]
     _ = lab.finish(0)
     expect lab.stocks() == ["20.00 0.00 90.00", "20.00 0.00 90.00"]
@@ -1195,8 +1183,8 @@ test "a spare that isn't poured goes back" with scenarios {
 
 test "a spare tray covers one remake, and the next needs more coffee" with scenarios {
   with_server(() => {
-    lab = open_lab_with_spare()
-    Lab { ana, pia, tito, lots, path } = lab
+    lab = open_lab(Terms { trays: 6, spare_trays: 1 }, grams: 110)
+    Lab { ana, pia, tito, lots, path, .. } = lab
     for _ in 0..6 { _ = set_out(pia, path) }
     for number in [1, 2] {
       expect pia.post("{path}/trays/{number}/discard", "").status() == 200
@@ -1223,10 +1211,9 @@ test "a spare tray covers one remake, and the next needs more coffee" with scena
 test "a taster's share counts discarded trays, and outlasts a remake, a crash and a rest"
     with scenarios {
   with_server(() => {
-    var lab = open_lab(3)
-    other = lab.path
-    expect lab.replan(`"trays":3,"trays_per_taster":2`).int_at("trays_per_taster") == 2
-    Lab { ana, pia, tito, path, .. } = lab
+    Lab { ana, pia, tito, lots, planned, path } = open_lab(Terms { trays: 3, trays_per_taster: 2 })
+    expect planned.int_at("trays_per_taster") == 2
+    other = plan(ana, lots, Terms { trays: 3 })
     for _ in 0..3 { _ = set_out(pia, path) }
     guess(tito, path)
     expect tito.post("{path}/taste", "").int_at("number") == 2
@@ -1253,9 +1240,7 @@ test "a taster's share counts discarded trays, and outlasts a remake, a crash an
 
 test "`had_your_share` comes before the other reasons to have no tray" with scenarios {
   with_server(() => {
-    var lab = open_lab(3)
-    _ = lab.replan(`"trays":7,"trays_per_taster":6`)
-    Lab { ana, pia, tito, path, .. } = lab
+    Lab { ana, pia, tito, path, .. } = open_lab(Terms { trays: 7, trays_per_taster: 6 })
     for _ in 0..7 { _ = set_out(pia, path) }
     for _ in 0..5 { guess(tito, path) }
 
@@ -1274,8 +1259,7 @@ test "`had_your_share` comes before the other reasons to have no tray" with scen
 test "tasters who claim at once get just their share, though their trays are discarded"
     with scenarios {
   with_server(() => {
-    var lab = open_lab(3)
-    _ = lab.replan(`"trays":4,"trays_per_taster":1`)
+    lab = open_lab(Terms { trays: 4, trays_per_taster: 1 })
     for _ in 0..4 { _ = set_out(lab.pia, lab.path) }
     (path, tasters) = (lab.path, [lab.tito, hire("uma", ["taster"])])
     endings = simulate(only: [], () => tasks.map_index(4, i => {
@@ -1290,7 +1274,7 @@ test "tasters who claim at once get just their share, though their trays are dis
 
 test "a verdict's tasters are those who made its picks" with scenarios {
   with_server(() => {
-    lab = open_lab(3)
+    lab = open_lab(Terms { trays: 3 })
     uma = hire("uma", ["taster"])
     _ = set_out(lab.pia, lab.path)
     expect uma.post("{lab.path}/taste", "").status() == 200
@@ -1302,10 +1286,11 @@ test "a verdict's tasters are those who made its picks" with scenarios {
 
 test "a taster's share is from 1 to 500" with scenarios {
   with_server(() => {
-    lab = open_lab(3)
-    expect [0, 1, 500, 501].map(
-      most => lab.try_plan(`"trays":3,"trays_per_taster":` + "{most}").status()
-    ) == [400, 201, 201, 400]
+    ana = hire("ana", ["buyer"])
+    lots = add_lots(ana, 1000)
+    for (most, status) in [(0, 400), (1, 201), (500, 201), (501, 400)] {
+      expect try_to_plan(ana, lots, Terms { trays: 3, trays_per_taster: most }).status() == status
+    }
   })
 }
 
@@ -1329,7 +1314,7 @@ fn Lab.run_trays(self, taster: TestClient, picks: [Bool]) {
 test "a buyer gets the whole panel with the best first, and others just their own row"
     with scenarios {
   with_server(() => {
-    lab = open_lab(6)
+    lab = open_lab(Terms { trays: 6 })
     Lab { ana, pia, tito, path, .. } = lab
     lab.run_trays(tito, [true, false, true])
     lab.run_trays(hire("uma", ["taster"]), [true, true])
@@ -1353,7 +1338,7 @@ test "a buyer gets the whole panel with the best first, and others just their ow
 
 test "tasters who did equally well are listed by name" with scenarios {
   with_server(() => {
-    lab = open_lab(4)
+    lab = open_lab(Terms { trays: 4 })
     lab.run_trays(hire("vera", ["taster"]), [true, false])
     lab.run_trays(lab.tito, [false, true])
     expect panel_for(lab.ana, lab.path) == ["tito 2 2 1", "vera 2 2 1"]
@@ -1362,7 +1347,7 @@ test "tasters who did equally well are listed by name" with scenarios {
 
 test "names are compared by their code points" with scenarios {
   with_server(() => {
-    lab = open_lab(4)
+    lab = open_lab(Terms { trays: 4 })
     for name in ["ángel", "beto", "Zoe", "bet"] { lab.run_trays(hire(name, ["taster"]), [true]) }
     expect panel_for(lab.ana, lab.path) == ["Zoe 1 1 1", "bet 1 1 1", "beto 1 1 1", "ángel 1 1 1"]
   })
@@ -1370,7 +1355,7 @@ test "names are compared by their code points" with scenarios {
 
 test "the panel counts trays that were discarded and remade" with scenarios {
   with_server(() => {
-    lab = open_lab(3)
+    lab = open_lab(Terms { trays: 3 })
     Lab { ana, pia, tito, path, .. } = lab
     uma = hire("uma", ["taster"])
     _ = set_out(pia, path)
@@ -1389,7 +1374,7 @@ test "the panel counts trays that were discarded and remade" with scenarios {
 
 test "a taster is on the panel once they claim a tray, and stays without the duty" with scenarios {
   with_server(() => {
-    Lab { ana, pia, tito, path, .. } = open_lab(3)
+    Lab { ana, pia, tito, path, .. } = open_lab(Terms { trays: 3 })
     expect panel_for(ana, path) == []
     _ = set_out(pia, path)
     expect panel_for(ana, path) == []
@@ -1405,7 +1390,7 @@ test "a taster is on the panel once they claim a tray, and stays without the dut
 // Ana tastes as well as buying. By their scores, the order would be Tito, Ana and Uma.
 test "an open or canceled panel has no scores, and isn't in their order" with scenarios {
   with_server(() => {
-    lab = open_lab(6)
+    lab = open_lab(Terms { trays: 6 })
     Lab { ana, tito, path, .. } = lab
     set_duties(ana.get("/me").text_at("id"), ["buyer", "taster"])
     lab.run_trays(tito, [true, true])
@@ -1420,7 +1405,7 @@ test "an open or canceled panel has no scores, and isn't in their order" with sc
 
 test "a panel that's read during the last pick has every score or none" with scenarios {
   with_server(() => {
-    lab = open_lab(3)
+    lab = open_lab(Terms { trays: 3 })
     Lab { ana, pia, tito, path, .. } = lab
     lab.run_trays(hire("uma", ["taster"]), [true, true])
     code = set_out(pia, path).int_at("odd_code")
@@ -1447,17 +1432,17 @@ fn listed_paths(page: Reply) -> List<Text> {
 test "a delivery's history has all its comparisons and no others, by status and in pages"
     with scenarios {
   with_server(() => {
-    var lab = open_lab(3)
+    var lab = open_lab(Terms { trays: 3 })
     (ana, seven, canceled) = (lab.ana, lab.lots, lab.path)
     eight = Lots { ..seven, delivery: add_coffee(ana, "delivery", 1000, "second") }
     expect ana.post("{canceled}/cancel", "").status() == 200
     for lots in [eight, seven] {
-      lab.path = plan(ana, lots, 3)
+      lab.path = plan(ana, lots, Terms { trays: 3 })
       _ = lab.finish(0)
     }
 
-    _ = plan(ana, eight, 3)
-    (finished, open) = (lab.path, plan(ana, seven, 3))
+    _ = plan(ana, eight, Terms { trays: 3 })
+    (finished, open) = (lab.path, plan(ana, seven, Terms { trays: 3 }))
 
     history = "/comparisons?delivery_id={seven.delivery}"
     first = lab.tito.get("{history}&limit=2")
@@ -1477,7 +1462,7 @@ test "a delivery's history has all its comparisons and no others, by status and 
 
 test "only a delivery has a history, which may be empty" with scenarios {
   with_server(() => {
-    Lab { ana, lots, .. } = open_lab(3)
+    Lab { ana, lots, .. } = open_lab(Terms { trays: 3 })
     untried = add_coffee(ana, "delivery", 1, "second")
     expect ana.get("/comparisons?delivery_id={untried}").json_at("comparisons") == "[]"
     for id in [lots.sample, "x"] {
@@ -1555,8 +1540,8 @@ test "no reply or refusal depends on the keys while a comparison is open" with s
 
   // Canceling charges for the cups that were poured, which the next test covers.
   two_worlds.run(with_rigged_server, except: ["POST /comparisons/:id/cancel"], scene: worlds => {
-    lab = open_lab(6)
-    Lab { ana, pia, tito, lots, path } = lab
+    lab = open_lab(Terms { trays: 6 })
+    Lab { ana, pia, tito, lots, path, .. } = lab
     tere = hire("tere", ["taster"])
     outsiders = [ana, tito, tere]
     lab.split_keys(edit worlds, outsiders, other_choice: 4)
@@ -1607,7 +1592,7 @@ test "no reply or refusal depends on the keys while a comparison is open" with s
 test "canceling shows how much was poured, but not where the odd cups were" with scenarios {
   set_time_limit(5m)
   two_worlds.run(with_rigged_server, worlds => {
-    lab = open_lab(6)
+    lab = open_lab(Terms { trays: 6 })
     lab.split_keys(edit worlds, [lab.ana, lab.tito], other_choice: 1)
     _ = set_out(lab.pia, lab.path)
     guess(lab.tito, lab.path)
@@ -1625,11 +1610,11 @@ test "canceling shows how much was poured, but not where the odd cups were" with
 // Each run has a different fault: a crash, a power loss, a full disk or a failed sync.
 test "whatever fails, a retried request takes one tray and is charged once" with scenarios {
   with_server(() => {
-    lab = open_lab(3)
+    lab = open_lab(Terms { trays: 3 })
     for _ in 0..2 { _ = lab.run_tray(is_right: true) }
     code = set_out(lab.pia, lab.path).int_at("odd_code")
     last = lab.tito.post("{lab.path}/taste", "")
-    other = plan(lab.ana, add_lots(lab.ana, 100, "second"), 6)
+    other = plan(lab.ana, add_lots(lab.ana, 100, "second"), Terms { trays: 6 })
     (pia, tito) =
       (lab.pia.with_header("idempotency-key", "a"), lab.tito.with_header("idempotency-key", "b"))
 
@@ -1649,7 +1634,7 @@ test "whatever fails, a retried request takes one tray and is charged once" with
 
 test "someone whose duty is taken away can't get a key by repeating a request" with scenarios {
   with_server(() => {
-    lab = open_lab(3)
+    lab = open_lab(Terms { trays: 3 })
     pia = lab.pia.with_header("idempotency-key", "a")
     expect pia.post("{lab.path}/prepare", "").contains("odd_code")
     set_duties(lab.pia.get("/me").text_at("id"), [])
@@ -1667,14 +1652,17 @@ fn set_up_team(name: Str) -> Customer {
   newcomer = as_user(joined.name).with_login(change_password(joined, password, password))
   lots = add_lots(buyer, 280)
   _ = buyer.post("/coffees/{lots.sample}/adjustments", `{"grams":-10}`)
-  _ = buyer.post("{plan_strictly(buyer, lots)}/cancel", "")
+  canceled = plan(buyer, lots, Terms { trays: 6, grams_per_cup: 8.25, significance: 0.01 })
+  _ = buyer.post("{canceled}/cancel", "")
   _ = advice_for(
     buyer,
     "tolerance=0.8&miss_risk=0.2&significance=0.2&grams_per_cup=10&trays_per_taster=1&spare_trays=1",
   )
-  var lab = Lab { ana: buyer, pia: preparer, tito: taster, lots, path: "" }
-  _ = lab.replan(`"trays":3,"tolerance":0.5,"miss_risk":0.2,"trays_per_taster":1,"spare_trays":1`)
-  path = plan(buyer, lots, 6)
+
+  // The tests copy requests from here, so this plan has the terms that the others leave out.
+  terms = Terms { trays: 3, tolerance: 0.5, miss_risk: 0.2, trays_per_taster: 1, spare_trays: 1 }
+  _ = plan(buyer, lots, terms)
+  path = plan(buyer, lots, Terms { trays: 6 })
   for _ in 0..4 { _ = set_out(preparer, path) }
   guess(taster, path)
   _ = preparer.post("{path}/trays/4/discard", "")
