@@ -13,12 +13,16 @@ const admin_settings = ["ADMIN_NAME=admin", "ADMIN_PASSWORD=admin password"]
 
 fn with_server(scene: fn()) { scenarios.run(main, settings: admin_settings, scene) }
 
-// Sends a name and its password to /join or /login.
-fn enter(path: Str, name: Str) -> Reply {
-  anonymous().post(path, "name={name}&password={name}+password", :form)
+// Sends a name and a password to /join or /login. Ana's usual password is "ana password".
+fn enter(path: Str, name: Str, password: Str? = none) -> Reply {
+  usual = "{name} password"
+  body = json.object().put("name", name).put("password", password else usual)
+  anonymous().post(path, body.finish())
 }
 
-fn log_in(name: Str) -> TestClient { as_user(name).with_login(enter("/login", name)) }
+fn log_in(name: Str, password: Str? = none) -> TestClient {
+  as_user(name).with_login(enter("/login", name, password))
+}
 
 fn set_duties(id: Str, duties: List<Text>) {
   body = json.object().put("duties", duties).finish()
@@ -57,10 +61,6 @@ test "nobody else gives out duties or lists people" with scenarios {
 
 // ## The admin
 
-fn try_password(name: Str, password: Str) -> Reply {
-  anonymous().post("/login", json.object().put("name", name).put("password", password).finish())
-}
-
 // An empty setting is one that isn't set.
 fn restart_with(name: Str, password: Str) {
   start(["ADMIN_NAME={name}", "ADMIN_PASSWORD={password}"])
@@ -78,7 +78,7 @@ test "a start replaces the admin's password, or the admin" with scenarios {
 
     restart_with("admin", "a new password")
     expect first.get("/me").status() == 401 and enter("/login", "admin").status() == 401
-    second = as_user("admin").with_login(try_password("admin", "a new password"))
+    second = log_in("admin", "a new password")
     expect id_of(second) == id and second.get("/people").status() == 200
 
     restart_with("rosa", "rosa password")
@@ -86,7 +86,7 @@ test "a start replaces the admin's password, or the admin" with scenarios {
     duties = "/people/{id_of(rosa)}/duties"
     expect rosa.get("/people").status() == 200
     expect rosa.put(duties, `{"duties":["taster"]}`).status() == 200
-    for former in [second, as_user("admin").with_login(try_password("admin", "a new password"))] {
+    for former in [second, log_in("admin", "a new password")] {
       expect former.get("/me").json_at("duties") == `["buyer"]`
       expect former.get("/people").status() == 403
       expect former.put(duties, `{"duties":[]}`).status() == 403
@@ -127,7 +127,7 @@ test "an admin who's named by an address can be given a new password" with scena
   with_server(() => {
     for password in ["a first password", "a second password"] {
       restart_with("rosa@example.com", password)
-      rosa = as_user("rosa").with_login(try_password("rosa@example.com", password))
+      rosa = log_in("rosa@example.com", password)
       expect rosa.get("/people").int_at("people.size") == 2
     }
   })
@@ -146,8 +146,7 @@ test "whatever fails as it starts, the server never runs with the admin that it 
 
     expect reply.end is not :status(200)
     expect former.get("/people").status() == former_status
-    expect as_user(name).with_login(try_password(name, "a new password")).get("/people").status()
-      == 200
+    expect log_in(name, "a new password").get("/people").status() == 200
   })
 }
 
@@ -181,7 +180,7 @@ test "a preparer who forgets her password gets her own account back" with scenar
       start([])
     }
 
-    back = as_user("pia").with_login(try_password("pia", "a new password"))
+    back = log_in("pia", "a new password")
     expect id_of(back) == id
     expect back.post("{path}/trays/1/ready", "").status() == 200
     expect refusal(back.post("{path}/taste", "")) == "403 prepared_here"
@@ -189,8 +188,8 @@ test "a preparer who forgets her password gets her own account back" with scenar
     newest =
       as_user("pia").with_login(change_password(back, "a new password", "the newest password"))
     expect back.get("/me").status() == 401 and id_of(newest) == id
-    expect try_password("pia", "a new password").status() == 401
-    expect try_password("pia", "the newest password").status() == 200
+    expect enter("/login", "pia", "a new password").status() == 401
+    expect enter("/login", "pia", "the newest password").status() == 200
   })
 }
 
@@ -200,8 +199,8 @@ test "a taster keeps their tray, share and session through a new password" with 
     for _ in 0..2 { _ = set_out(lab.pia, lab.path) }
     tray = lab.tito.post("{lab.path}/taste", "")
     me = lab.tito.get("/me")
-    expect set_password(log_in("admin"), me.text_at("id"), "a new password").status() == 200
-    back = as_user("tito").with_login(try_password("tito", "a new password"))
+    expect set_password(log_in("admin"), id_of(lab.tito), "a new password").status() == 200
+    back = log_in("tito", "a new password")
     tito =
       as_user("tito").with_login(change_password(back, "a new password", "the newest password"))
     expect tito.get("/me").body == me.body
@@ -214,8 +213,7 @@ test "a new password has to be one that joining would accept" with scenarios {
   with_server(() => {
     (admin, member) = (log_in("admin"), hire("ángela maría", []))
     for password in ["short", "", "iloveyou", " ÁNGELA MARÍA", "x".repeat(4097)] {
-      login = json.object().put("name", "Ángela María").put("password", password).finish()
-      expect refusal(anonymous().post("/join", login)) == "400 bad_password"
+      expect refusal(enter("/join", "Ángela María", password)) == "400 bad_password"
       expect refusal(set_password(admin, id_of(member), password)) == "400 bad_password"
       expect refusal(change_password(member, "ángela maría password", password))
         == "400 bad_password"
@@ -311,7 +309,7 @@ fn AccountModel.take_step(edit self, step: AccountStep) {
 fn AccountModel.check_doors(edit self) {
   for name in Name.all {
     for choice in Choice.all {
-      reply = try_password(name.name, choice.password_for(name))
+      reply = enter("/login", name.name, choice.password_for(name))
       expect reply.status() == if @passwords.get(name) == choice { 200 } else { 401 }
       if reply.status() == 200 {
         @tokens.push(Token { owner: name, client: as_user(name.name).with_login(reply) })
@@ -350,8 +348,8 @@ test "whoever races the admin with the old password is shut out all the same" wi
       else => enter("/login", "pia")
     }))
 
-    expect replies[0].status() == 200 and try_password("pia", "a new password").status() == 200
-    expect try_password("pia", "a thief's password").status() == 401
+    expect replies[0].status() == 200 and enter("/login", "pia", "a new password").status() == 200
+    expect enter("/login", "pia", "a thief's password").status() == 401
     for reply in replies[1..].filter(reply => reply.status() == 200) {
       expect as_user("pia").with_login(reply).get("/me").status() == 401
     }
@@ -655,9 +653,12 @@ fn pick(taster: TestClient, path: Str, tray: Reply, code: Int) -> Reply {
   taster.post("{path}/trays/{tray.int_at("number")}/pick", body)
 }
 
+// From the left.
+fn codes_of(tray: Reply) -> List<Int> { [0, 1, 2].map(cup => tray.int_at("cups.{cup}.code")) }
+
 // A code that isn't on this tray.
 fn stray_code(tray: Reply) -> Int {
-  codes = [0, 1, 2].map(cup => tray.int_at("cups.{cup}.code"))
+  codes = codes_of(tray)
   [100, 101, 102, 103].first_where(code => not codes.has(code)) else panic("one is free")
 }
 
@@ -670,8 +671,8 @@ test "a taster gets only the codes, and picks once" with scenarios {
     expect refusal(ana.post("{path}/taste", "")) == "403 not_your_duty"
 
     tray = tito.post("{path}/taste", "")
-    codes = [0, 1, 2].map(cup => tray.int_at("cups.{cup}.code"))
-    expect codes == [0, 1, 2].map(cup => prepared.int_at("cups.{cup}.code"))
+    codes = codes_of(tray)
+    expect codes == codes_of(prepared)
     expect refusal(pick(tito, path, tray, stray_code(tray))) == "400 no_such_cup"
     expect refusal(pick(pia, path, tray, codes[0])) == "403 not_your_tray"
 
@@ -775,14 +776,14 @@ test "a taster holds one tray at a time, and canceling frees them" with scenario
 
 // ## The verdict
 
-// Takes one tray from start to end, with the right pick or a wrong one. Returns the last reply.
-fn Lab.run_tray(self, is_right: Bool) -> Reply {
+// Has Pia set out a tray, on which the taster makes the right pick or a wrong one.
+fn Lab.run_tray(self, taster: TestClient, is_right: Bool) {
   prepared = set_out(@pia, @path)
-  codes = [0, 1, 2].map(cup => prepared.int_at("cups.{cup}.code"))
+  codes = codes_of(prepared)
   key = key_of(prepared)
   cup = [0, 1, 2].find_where(at => (key.bytes.count(kind => kind == key[at]) == 1) == is_right)
     else panic("two cups are alike and one isn't")
-  pick(@tito, @path, @tito.post("{@path}/taste", ""), codes[cup])
+  expect pick(taster, @path, taster.post("{@path}/taste", ""), codes[cup]).status() == 200
 }
 
 test "five of six is a difference and four isn't, and neither is told early" with scenarios {
@@ -792,7 +793,7 @@ test "five of six is a difference and four isn't, and neither is told early" wit
     for tray in 0..6 {
       expect not lab.ana.get(lab.path).contains("verdict")
       expect stock_of(lab.ana, lab.lots.sample) == "910.00 90.00 0.00"
-      expect lab.run_tray(is_right: tray < correct).status() == 200
+      lab.run_tray(lab.tito, is_right: tray < correct)
     }
 
     finished = lab.ana.get(lab.path)
@@ -814,7 +815,7 @@ test "five of six is a difference and four isn't, and neither is told early" wit
 test "the plan's own significance and dose are used" with scenarios {
   with_server(() => {
     lab = open_lab(Terms { trays: 6, grams_per_cup: 8.25, significance: 0.01 }, grams: 100)
-    for tray in 0..6 { _ = lab.run_tray(is_right: tray < 5) }
+    for tray in 0..6 { lab.run_tray(lab.tito, is_right: tray < 5) }
     expect lab.ana.get(lab.path).text_at("verdict.finding") == "no_difference_found"
     expect stock_of(lab.ana, lab.lots.delivery) == "25.75 0.00 74.25"
   })
@@ -823,7 +824,7 @@ test "the plan's own significance and dose are used" with scenarios {
 test "canceling a winning streak gives no verdict, and shows no keys" with scenarios {
   with_server(() => {
     lab = open_lab(Terms { trays: 6 })
-    for _ in 0..5 { _ = lab.run_tray(is_right: true) }
+    for _ in 0..5 { lab.run_tray(lab.tito, is_right: true) }
     expect not lab.ana.post("{lab.path}/cancel", "").contains("verdict")
     trays = lab.ana.get("{lab.path}/trays")
     expect trays.int_at("trays.size") == 5
@@ -851,11 +852,11 @@ test "nobody can tell whether a pick was right before the end" with scenarios {
 
 // ## Matching
 
-// Runs every tray, with this many right picks, and returns the finished comparison.
+// Has Tito taste every tray, with this many right picks, and returns the finished comparison.
 fn Lab.finish(self, correct: Int) -> Reply {
   for tray in 0..@ana.get(@path).int_at("trays") {
     expect not @ana.get(@path).contains("verdict")
-    expect @run_tray(is_right: tray < correct).status() == 200
+    @run_tray(@tito, is_right: tray < correct)
   }
 
   @ana.get(@path)
@@ -1026,7 +1027,7 @@ test "a discarded tray is remade in the same order, with more coffee" with scena
     // The other trays go ahead, though there's no coffee to spare for the remake.
     stock = "/coffees/{lots.sample}/adjustments"
     expect ana.post(stock, `{"grams":-910}`).status() == 200
-    for _ in 0..5 { _ = lab.run_tray(is_right: true) }
+    for _ in 0..5 { lab.run_tray(lab.tito, is_right: true) }
     expect refusal(ana.post("{path}/trays/2/discard", "")) == "409 wrong_stage"
     expect ana.get(path).text_at("status") == "open"
     expect refusal(pia.post("{path}/prepare", "")) == "409 not_enough_coffee"
@@ -1078,7 +1079,7 @@ test "a taster can't skip a guess by discarding their tray" with scenarios {
 test "a buyer can discard any taster's tray but their own" with scenarios {
   with_server(() => {
     Lab { ana, pia, tito, path, .. } = open_lab(Terms { trays: 3 })
-    id = ana.get("/me").text_at("id")
+    id = id_of(ana)
     set_duties(id, ["buyer", "taster"])
     for _ in 0..2 { _ = set_out(pia, path) }
     expect ana.post("{path}/taste", "").int_at("number") == 1
@@ -1306,9 +1307,7 @@ fn panel_for(member: TestClient, path: Str) -> List<Text> {
 
 // Runs a tray with this taster for each of the picks, which are true if they're to be right.
 fn Lab.run_trays(self, taster: TestClient, picks: [Bool]) {
-  for is_right in picks {
-    expect Lab { ..self, tito: taster }.run_tray(is_right).status() == 200
-  }
+  for is_right in picks { @run_tray(taster, is_right) }
 }
 
 test "a buyer gets the whole panel with the best first, and others just their own row"
@@ -1381,7 +1380,7 @@ test "a taster is on the panel once they claim a tray, and stays without the dut
     expect tito.post("{path}/taste", "").status() == 200
     expect panel_for(ana, path) == ["tito 1 0"]
 
-    set_duties(tito.get("/me").text_at("id"), [])
+    set_duties(id_of(tito), [])
     expect panel_for(ana, path) == ["tito 1 0"]
     expect refusal(tito.get("{path}/panel")) == "403 not_your_duty"
   })
@@ -1392,7 +1391,7 @@ test "an open or canceled panel has no scores, and isn't in their order" with sc
   with_server(() => {
     lab = open_lab(Terms { trays: 6 })
     Lab { ana, tito, path, .. } = lab
-    set_duties(ana.get("/me").text_at("id"), ["buyer", "taster"])
+    set_duties(id_of(ana), ["buyer", "taster"])
     lab.run_trays(tito, [true, true])
     lab.run_trays(ana, [true, false])
     lab.run_trays(hire("uma", ["taster"]), [false])
@@ -1611,7 +1610,7 @@ test "canceling shows how much was poured, but not where the odd cups were" with
 test "whatever fails, a retried request takes one tray and is charged once" with scenarios {
   with_server(() => {
     lab = open_lab(Terms { trays: 3 })
-    for _ in 0..2 { _ = lab.run_tray(is_right: true) }
+    for _ in 0..2 { lab.run_tray(lab.tito, is_right: true) }
     code = set_out(lab.pia, lab.path).int_at("odd_code")
     last = lab.tito.post("{lab.path}/taste", "")
     other = plan(lab.ana, add_lots(lab.ana, 100, "second"), Terms { trays: 6 })
@@ -1637,7 +1636,7 @@ test "someone whose duty is taken away can't get a key by repeating a request" w
     lab = open_lab(Terms { trays: 3 })
     pia = lab.pia.with_header("idempotency-key", "a")
     expect pia.post("{lab.path}/prepare", "").contains("odd_code")
-    set_duties(lab.pia.get("/me").text_at("id"), [])
+    set_duties(id_of(lab.pia), [])
     expect refusal(pia.post("{lab.path}/prepare", "")) == "409 already_done"
     expect refusal(lab.pia.get("{lab.path}/trays")) == "403 not_your_duty"
   })
