@@ -1,6 +1,5 @@
 // These tests run the real server on a simulated network, disk and clock.
-import format
-import json { Json }
+import json
 import tasks
 import server/access_test { Customer }
 import server/request_search
@@ -8,32 +7,15 @@ import server/scenarios {
   Reply, TestClient, anonymous, as_user, checkpoint, kill, move_clock, run_command, start,
 }
 import server/two_worlds
+import ./scenes/helpers {
+  Lab, Lots, Terms, add_coffee, add_lots, advice_for, change_password, codes_of, cutoffs, enter,
+  guess, hire, id_of, key_of, log_in, open_lab, pick, plan, refusal, restart_with, set_duties,
+  set_out, set_password, some_advice, stock_of, stray_code, try_to_add, try_to_plan,
+}
 
 const admin_settings = ["ADMIN_NAME=admin", "ADMIN_PASSWORD=admin password"]
 
 fn with_server(scene: fn()) { scenarios.run(main, settings: admin_settings, scene) }
-
-// Sends a name and a password to /join or /login. Ana's usual password is "ana password".
-fn enter(path: Str, name: Str, password: Str? = none) -> Reply {
-  usual = "{name} password"
-  body = json.object().put("name", name).put("password", password else usual)
-  anonymous().post(path, body.finish())
-}
-
-fn log_in(name: Str, password: Str? = none) -> TestClient {
-  as_user(name).with_login(enter("/login", name, password))
-}
-
-fn set_duties(id: Str, duties: List<Text>) {
-  body = json.object().put("duties", duties).finish()
-  expect log_in("admin").put("/people/{id}/duties", body).status() == 200
-}
-
-fn hire(name: Str, duties: List<Text>) -> TestClient {
-  joined = enter("/join", name)
-  set_duties(joined.text_at("id"), duties)
-  as_user(name).with_login(joined)
-}
 
 // ## People
 
@@ -60,13 +42,6 @@ test "nobody else gives out duties or lists people" with scenarios {
 }
 
 // ## The admin
-
-// An empty setting is one that isn't set.
-fn restart_with(name: Str, password: Str) {
-  start(["ADMIN_NAME={name}", "ADMIN_PASSWORD={password}"])
-}
-
-fn id_of(member: TestClient) -> Text { member.get("/me").text_at("id") }
 
 test "a start replaces the admin's password, or the admin" with scenarios {
   with_server(() => {
@@ -157,15 +132,6 @@ test "a new server doesn't start with bad settings for its admin" with scenarios
 }
 
 // ## Passwords
-
-fn set_password(caller: TestClient, id: Str, password: Str) -> Reply {
-  caller.put("/people/{id}/password", json.object().put("password", password).finish())
-}
-
-fn change_password(caller: TestClient, old_password: Str, password: Str) -> Reply {
-  body = json.object().put("old_password", old_password).put("password", password)
-  caller.put("/me/password", body.finish())
-}
 
 test "a preparer who forgets her password gets her own account back" with scenarios {
   with_server(() => {
@@ -376,25 +342,6 @@ test "repeating a request from before a password was replaced lets nobody in" wi
 
 // ## Coffees
 
-fn try_to_add(buyer: TestClient, name: Str, kind: Str, grams: Int = 1) -> Reply {
-  body = json.object().put("name", name).put("kind", kind).put("grams", grams).finish()
-  buyer.post("/coffees", body)
-}
-
-// `which` tells it from the buyer's others of that kind.
-fn add_coffee(buyer: TestClient, kind: Str, grams: Int, which: Str = "first") -> Text {
-  try_to_add(buyer, "{buyer.name}'s {which} {kind}", kind, grams).text_at("id")
-}
-
-// Returns a coffee's grams that are left, set aside and used.
-fn stock_of(buyer: TestClient, id: Str) -> Text {
-  reply = buyer.get("/coffees/{id}")
-  ["left", "set_aside", "used"].map(field => reply.json_at("grams_{field}")).join(" ")
-}
-
-// Returns a refusal's status and code.
-fn refusal(reply: Reply) -> Text { "{reply.status()} {reply.text_at("error")}" }
-
 test "a buyer adds coffee and writes it off, but never below nothing" with scenarios {
   with_server(() => {
     ana = hire("ana", ["buyer"])
@@ -467,45 +414,6 @@ test "two buyers can't both enter one lot" with scenarios {
 
 // ## Planning
 
-data Lots { sample: Text, delivery: Text }
-
-fn add_lots(buyer: TestClient, grams: Int, which: Str = "first") -> Lots {
-  Lots {
-    sample: add_coffee(buyer, "sample", grams, which),
-    delivery: add_coffee(buyer, "delivery", grams, which),
-  }
-}
-
-// All of a plan but its coffees. These may be out of range, and one that's none isn't sent.
-data Terms is Json {
-  trays: Int,
-  grams_per_cup: F64 = 10.0,
-  significance: F64? = none,
-  tolerance: F64? = none,
-  miss_risk: F64? = none,
-  trays_per_taster: Int? = none,
-  spare_trays: Int? = none,
-}
-
-data PlanRequest is Json { sample_id: Text, delivery_id: Text, terms: format.Flat<Terms> }
-
-fn try_to_plan(buyer: TestClient, lots: Lots, terms: Terms) -> Reply {
-  body = PlanRequest {
-    sample_id: lots.sample,
-    delivery_id: lots.delivery,
-    terms: format.Flat(terms),
-  }
-
-  buyer.post("/comparisons", json.encode(body))
-}
-
-fn path_of(planned: Reply) -> Text { "/comparisons/{planned.text_at("id")}" }
-
-// Returns the new comparison's path.
-fn plan(buyer: TestClient, lots: Lots, terms: Terms) -> Text {
-  path_of(try_to_plan(buyer, lots, terms))
-}
-
 test "a plan sets coffee aside, and canceling gives it back" with scenarios {
   with_server(() => {
     ana = hire("ana", ["buyer"])
@@ -556,11 +464,6 @@ test "two buyers can't both plan with the last of a sample" with scenarios {
 }
 
 // ## Preparing
-
-// A tray's key, as in "dsd".
-fn key_of(tray: Reply) -> Text {
-  [0, 1, 2].map(cup => copy tray.text_at("cups.{cup}.kind").first_bytes(1)).join("")
-}
 
 test "a preparer is told what to pour, and nobody else is" with scenarios {
   with_server(() => {
@@ -623,44 +526,6 @@ test "each tray gets luck of its own, in every comparison" with scenarios {
 }
 
 // ## Tasting
-
-// Ana has planned the comparison at `path`. Pia and Tito may each prepare or taste.
-data Lab {
-  ana: TestClient,
-  pia: TestClient,
-  tito: TestClient,
-  lots: Lots,
-  planned: Reply,  // what Ana was told when she planned it
-  path: Text,
-}
-
-// Each coffee starts with this many grams.
-fn open_lab(terms: Terms, grams: Int = 1000) -> Lab {
-  ana = hire("ana", ["buyer"])
-  lots = add_lots(ana, grams)
-  (pia, tito) = (hire("pia", ["preparer", "taster"]), hire("tito", ["preparer", "taster"]))
-  planned = try_to_plan(ana, lots, terms)
-  Lab { ana, pia, tito, lots, path: path_of(planned), planned }
-}
-
-// Claims a tray and marks it ready. The reply has its key.
-fn set_out(preparer: TestClient, path: Str) -> Reply {
-  preparer.post("{path}/trays/{preparer.post("{path}/prepare", "").int_at("number")}/ready", "")
-}
-
-fn pick(taster: TestClient, path: Str, tray: Reply, code: Int) -> Reply {
-  body = json.object().put("code", code).finish()
-  taster.post("{path}/trays/{tray.int_at("number")}/pick", body)
-}
-
-// From the left.
-fn codes_of(tray: Reply) -> List<Int> { [0, 1, 2].map(cup => tray.int_at("cups.{cup}.code")) }
-
-// A code that isn't on this tray.
-fn stray_code(tray: Reply) -> Int {
-  codes = codes_of(tray)
-  [100, 101, 102, 103].first_where(code => not codes.has(code)) else panic("one is free")
-}
 
 test "a taster gets only the codes, and picks once" with scenarios {
   with_server(() => {
@@ -727,12 +592,6 @@ test "nobody gets on both sides by asking for both at once" with scenarios {
 
 // ## Sessions
 
-// Claims a tray and picks its first cup.
-fn guess(taster: TestClient, path: Str) {
-  tray = taster.post("{path}/taste", "")
-  expect pick(taster, path, tray, tray.int_at("cups.0.code")).status() == 200
-}
-
 test "a taster rests for an hour after six trays, in whichever comparisons" with scenarios {
   with_server(() => {
     Lab { ana, pia, tito, lots, path, .. } = open_lab(Terms { trays: 6 })
@@ -775,16 +634,6 @@ test "a taster holds one tray at a time, and canceling frees them" with scenario
 }
 
 // ## The verdict
-
-// Has Pia set out a tray, on which the taster makes the right pick or a wrong one.
-fn Lab.run_tray(self, taster: TestClient, is_right: Bool) {
-  prepared = set_out(@pia, @path)
-  codes = codes_of(prepared)
-  key = key_of(prepared)
-  cup = [0, 1, 2].find_where(at => (key.bytes.count(kind => kind == key[at]) == 1) == is_right)
-    else panic("two cups are alike and one isn't")
-  expect pick(taster, @path, taster.post("{@path}/taste", ""), codes[cup]).status() == 200
-}
 
 test "five of six is a difference and four isn't, and neither is told early" with scenarios {
   (correct, finding, ways) = each((5, "different", "13"), (4, "no_difference_found", "73"))
@@ -851,20 +700,6 @@ test "nobody can tell whether a pick was right before the end" with scenarios {
 }
 
 // ## Matching
-
-// Has Tito taste every tray, with this many right picks, and returns the finished comparison.
-fn Lab.finish(self, correct: Int) -> Reply {
-  for tray in 0..@ana.get(@path).int_at("trays") {
-    expect not @ana.get(@path).contains("verdict")
-    @run_tray(@tito, is_right: tray < correct)
-  }
-
-  @ana.get(@path)
-}
-
-fn cutoffs(reply: Reply) -> (Int, Int) {
-  (reply.int_at("different_from"), reply.int_at("within_up_to"))
-}
 
 test "a tie is a match, and the scores between the two tests are inconclusive" with scenarios {
   (correct, finding) =
@@ -955,16 +790,6 @@ test "a tolerance that's out of range or out of reach is refused, and takes no c
 }
 
 // ## Advice
-
-const some_advice = "/advice?tolerance=0.8&grams_per_cup=10"
-
-// Returns the trays, the two cutoffs, the grams of each coffee and the tasters.
-fn advice_for(member: TestClient, query: Str) -> Text {
-  reply = member.get("/advice?{query}")
-  ["trays", "different_from", "within_up_to", "grams_each", "tasters"]
-    .map(field => reply.json_at(field))
-    .join(" ")
-}
 
 test "advice sizes a plan, for any duty" with scenarios {
   with_server(() => {
@@ -1163,16 +988,6 @@ test "spare trays are from 0 to 500, and 0 by default" with scenarios {
   })
 }
 
-fn Lab.stocks(self) -> List<Text> {
-  [stock_of(@ana, @lots.sample), stock_of(@ana, @lots.delivery)]
-}
-
-// Of both coffees together.
-fn Lab.grams_used(self) -> Int {
-  used = [@lots.sample, @lots.delivery].map(id => @ana.get("/coffees/{id}").json_at("grams_used"))
-  used.sum(grams => grams.trim_suffix(".00").to_int() else panic("whole grams"))
-}
-
 test "a spare that isn't poured goes back" with scenarios {
   with_server(() => {
     lab = open_lab(Terms { trays: 6, spare_trays: 1 }, grams: 110)
@@ -1303,11 +1118,6 @@ fn panel_for(member: TestClient, path: Str) -> List<Text> {
     counts = "{row.at("taster").text()} {row.at("trays_given").int()} {row.at("picks").int()}"
     if row.at("correct").opt_int() is some(correct) { "{counts} {correct}" } else { counts }
   })
-}
-
-// Runs a tray with this taster for each of the picks, which are true if they're to be right.
-fn Lab.run_trays(self, taster: TestClient, picks: [Bool]) {
-  for is_right in picks { @run_tray(taster, is_right) }
 }
 
 test "a buyer gets the whole panel with the best first, and others just their own row"
