@@ -1,344 +1,20 @@
-// These tests run the real server on a simulated network, disk and clock.
+// Starts the real server on a simulated network, disk and clock. The tests here cover every route
+// at once, or start the server in a way of their own. The rest are in scenes/, by topic.
 import json
 import tasks
 import server/access_test { Customer }
 import server/request_search
-import server/scenarios {
-  Reply, TestClient, anonymous, as_user, checkpoint, kill, move_clock, run_command, start,
-}
+import server/scenarios { Reply, TestClient, as_user, kill, move_clock, run_command, start }
 import server/two_worlds
 import ./scenes/helpers {
-  Lab, Lots, Terms, add_coffee, add_lots, advice_for, change_password, codes_of, cutoffs, enter,
-  guess, hire, id_of, key_of, log_in, open_lab, pick, plan, refusal, restart_with, set_duties,
-  set_out, set_password, some_advice, stock_of, stray_code, try_to_add, try_to_plan,
+  Lab, Lots, Terms, add_coffee, add_lots, advice_for, change_password, codes_of, cutoffs, guess,
+  hire, id_of, key_of, log_in, open_lab, pick, plan, refusal, set_duties, set_out, some_advice,
+  stock_of, stray_code, try_to_add, try_to_plan,
 }
 
 const admin_settings = ["ADMIN_NAME=admin", "ADMIN_PASSWORD=admin password"]
 
-fn with_server(scene: fn()) { scenarios.run(main, settings: admin_settings, scene) }
-
-// ## People
-
-test "the admin gives out duties, which outlast a crash" with scenarios {
-  with_server(() => {
-    _ = hire("ana", ["taster", "buyer", "taster"])
-    kill()
-    start([])
-    people = log_in("admin").get("/people")
-    expect people.text_at("people.1.name") == "ana"
-    expect people.json_at("people.1.duties") == `["buyer","taster"]`
-    expect log_in("admin").put("/people/nobody/duties", `{"duties":[]}`).status() == 404
-  })
-}
-
-test "nobody else gives out duties or lists people" with scenarios {
-  with_server(() => {
-    ana = hire("ana", ["buyer", "preparer", "taster"])
-    id = enter("/join", "beto").text_at("id")
-    expect ana.put("/people/{id}/duties", `{"duties":["taster"]}`).status() == 403
-    expect ana.get("/people").status() == 403
-    expect anonymous().get("/people").status() == 401
-  })
-}
-
-// ## The admin
-
-test "a start replaces the admin's password, or the admin" with scenarios {
-  with_server(() => {
-    first = log_in("admin")
-    id = id_of(first)
-    set_duties(id, ["buyer"])
-    start([])
-    expect first.get("/people").status() == 200
-
-    restart_with("admin", "a new password")
-    expect first.get("/me").status() == 401 and enter("/login", "admin").status() == 401
-    second = log_in("admin", "a new password")
-    expect id_of(second) == id and second.get("/people").status() == 200
-
-    restart_with("rosa", "rosa password")
-    rosa = log_in("rosa")
-    duties = "/people/{id_of(rosa)}/duties"
-    expect rosa.get("/people").status() == 200
-    expect rosa.put(duties, `{"duties":["taster"]}`).status() == 200
-    for former in [second, log_in("admin", "a new password")] {
-      expect former.get("/me").json_at("duties") == `["buyer"]`
-      expect former.get("/people").status() == 403
-      expect former.put(duties, `{"duties":[]}`).status() == 403
-    }
-  })
-}
-
-test "a start with bad settings or none changes no account, and says why" with scenarios {
-  with_server(() => {
-    (former, ana) = (log_in("admin"), hire("ana", ["buyer"]))
-    restart_with("rosalinda", "rosalinda password")
-    rosa = log_in("rosalinda")
-    for (name, password, why) in [
-      ("ana", "a new password", "ordinary member"),
-      ("ANA", "ana password", "ordinary member"),
-      ("admin", "admin password", "ordinary member"),
-      ("rosalinda", "short", "8 to 4096 characters"),
-      ("rosalinda", "iloveyou", "most common"),
-      ("rosalinda", "Rosalinda", "can't be the name"),
-      ("rosalinda", "", "isn't set"),
-      ("beto", "short", "8 to 4096 characters"),
-      ("be/to", "a new password", "name"),
-      ("", "a new password", ""),
-      ("", "", ""),
-    ] {
-      since = checkpoint()
-      restart_with(name, password)
-      warnings = since.log_lines().filter(line => line.contains("no account was changed"))
-      expect warnings.map(line => line.contains(why)) == if name == "" { [] } else { [true] }
-      expect rosa.get("/people").int_at("people.size") == 3
-      expect log_in("rosalinda").get("/people").status() == 200
-      for member in [former, ana, log_in("ana")] { expect member.get("/people").status() == 403 }
-    }
-  })
-}
-
-test "an admin who's named by an address can be given a new password" with scenarios {
-  with_server(() => {
-    for password in ["a first password", "a second password"] {
-      restart_with("rosa@example.com", password)
-      rosa = log_in("rosa@example.com", password)
-      expect rosa.get("/people").int_at("people.size") == 2
-    }
-  })
-}
-
-// Each run has a different fault: a crash, a power loss, a full disk or a failed sync.
-test "whatever fails as it starts, the server never runs with the admin that it replaces"
-    with scenarios {
-  (name, former_status) = each(("admin", 401), ("rosa", 403))
-  with_server(() => {
-    former = log_in("admin")
-    reply = simulate(() => {
-      restart_with(name, "a new password")
-      former.get("/people")
-    })
-
-    expect reply.end is not :status(200)
-    expect former.get("/people").status() == former_status
-    expect log_in(name, "a new password").get("/people").status() == 200
-  })
-}
-
-test "a new server doesn't start with bad settings for its admin" with scenarios {
-  settings =
-    each("ADMIN_NAME=admin ADMIN_PASSWORD=short", "ADMIN_NAME=a/b ADMIN_PASSWORD=long-enough")
-  scenarios.run(main, autostart: false, () => { expect run_command(settings).exit_code == 2 })
-}
-
-// ## Passwords
-
-test "a preparer who forgets her password gets her own account back" with scenarios {
-  with_server(() => {
-    Lab { pia, path, .. } = open_lab(Terms { trays: 3 })
-    id = id_of(pia)
-    _ = pia.post("{path}/prepare", "")
-    expect set_password(log_in("admin"), id, "a new password").body
-      == "\{\"id\":\"{id}\",\"name\":\"pia\",\"duties\":[\"preparer\",\"taster\"]}"
-    for _ in 0..2 {
-      expect pia.get("/me").status() == 401 and enter("/login", "pia").status() == 401
-      kill()
-      start([])
-    }
-
-    back = log_in("pia", "a new password")
-    expect id_of(back) == id
-    expect back.post("{path}/trays/1/ready", "").status() == 200
-    expect refusal(back.post("{path}/taste", "")) == "403 prepared_here"
-
-    newest =
-      as_user("pia").with_login(change_password(back, "a new password", "the newest password"))
-    expect back.get("/me").status() == 401 and id_of(newest) == id
-    expect enter("/login", "pia", "a new password").status() == 401
-    expect enter("/login", "pia", "the newest password").status() == 200
-  })
-}
-
-test "a taster keeps their tray, share and session through a new password" with scenarios {
-  with_server(() => {
-    lab = open_lab(Terms { trays: 3, trays_per_taster: 1 })
-    for _ in 0..2 { _ = set_out(lab.pia, lab.path) }
-    tray = lab.tito.post("{lab.path}/taste", "")
-    me = lab.tito.get("/me")
-    expect set_password(log_in("admin"), id_of(lab.tito), "a new password").status() == 200
-    back = log_in("tito", "a new password")
-    tito =
-      as_user("tito").with_login(change_password(back, "a new password", "the newest password"))
-    expect tito.get("/me").body == me.body
-    expect pick(tito, lab.path, tray, tray.int_at("cups.0.code")).status() == 200
-    expect refusal(tito.post("{lab.path}/taste", "")) == "403 had_your_share"
-  })
-}
-
-test "a new password has to be one that joining would accept" with scenarios {
-  with_server(() => {
-    (admin, member) = (log_in("admin"), hire("ángela maría", []))
-    for password in ["short", "", "iloveyou", " ÁNGELA MARÍA", "x".repeat(4097)] {
-      expect refusal(enter("/join", "Ángela María", password)) == "400 bad_password"
-      expect refusal(set_password(admin, id_of(member), password)) == "400 bad_password"
-      expect refusal(change_password(member, "ángela maría password", password))
-        == "400 bad_password"
-    }
-
-    expect id_of(log_in("ángela maría")) == id_of(member)
-  })
-}
-
-test "only the admin sets someone else's password, and no route sets the admin's" with scenarios {
-  with_server(() => {
-    (admin, ana, pia) = (log_in("admin"), hire("ana", ["buyer"]), hire("pia", ["preparer"]))
-    for (caller, owner) in [(ana, pia), (ana, ana), (ana, admin), (admin, admin)] {
-      expect set_password(caller, id_of(owner), "a new password").status() == 403
-    }
-
-    expect change_password(admin, "admin password", "a new password").status() == 403
-    expect refusal(change_password(pia, "ana password", "a new password")) == "403 bad_password"
-    expect pia.put("/me/password", `{"password":"a new password"}`).status() == 400
-    expect set_password(admin, "nobody", "a new password").status() == 404
-    expect set_password(anonymous(), id_of(pia), "a new password").status() == 401
-    for member in [admin, ana, pia] { expect id_of(log_in(member.name)) == id_of(member) }
-  })
-}
-
-// ## Who can get in
-
-type Name = admin | rosa | ana
-type Choice = usual | other | short
-
-fn Choice.password_for(self, name: Name) -> Text {
-  match self {
-    :usual => "{name.name} password"
-    :other => "another password"
-    :short => "short"
-  }
-}
-
-type AccountStep =
-  | restart(Name, Choice)
-  | restart_unnamed(Choice)
-  | set(caller: Name, owner: Name, Choice)
-  | change(Name, was: Choice, now: Choice)
-
-type AccountSteps = List<AccountStep> where it.size <= 8
-
-data Token { owner: Name, client: TestClient, is_replaced: Bool = false }
-data AccountModel { admin: Name, passwords: Map<Name, Choice>, tokens: List<Token> = [] }
-
-fn AccountModel.replace_password(edit self, name: Name, choice: Choice) {
-  @passwords[name] = choice
-  for edit token in @tokens {
-    if token.owner == name { token.is_replaced = true }
-  }
-}
-
-// It's none for a name that has no account yet.
-fn AccountModel.client_of(self, name: Name) -> TestClient? {
-  @tokens.last_where(token => token.owner == name)?.client
-}
-
-fn AccountModel.take_step(edit self, step: AccountStep) {
-  match step {
-    :restart(name, choice) => {
-      restart_with(name.name, choice.password_for(name))
-      if choice is :short or (@passwords.has(name) and name != @admin) { return }
-      @admin = name
-      if @passwords.get(name) != choice { @replace_password(name, choice) }
-    }
-    :restart_unnamed(choice) => restart_with("", choice.password_for(@admin))
-    :set(caller, owner, choice) => {
-      (client, id) = (@client_of(caller) else return, id_of(@client_of(owner) else return))
-      status = set_password(client, id, choice.password_for(owner)).status()
-      is_allowed = caller == @admin and owner != @admin
-      expect status == if not is_allowed { 403 } else if choice is :short { 400 } else { 200 }
-      if status == 200 { @replace_password(owner, choice) }
-    }
-    :change(owner, was, now) => {
-      client = @client_of(owner) else return
-      reply = change_password(client, was.password_for(owner), now.password_for(owner))
-      if owner == @admin or @passwords.get(owner) != was or now is :short {
-        expect reply.status() is 400 | 403
-        return
-      }
-
-      @replace_password(owner, now)
-      @tokens.push(Token { owner, client: as_user(owner.name).with_login(reply) })
-    }
-  }
-}
-
-// Tries every password of every name, and every token that has ever been given out.
-fn AccountModel.check_doors(edit self) {
-  for name in Name.all {
-    for choice in Choice.all {
-      reply = enter("/login", name.name, choice.password_for(name))
-      expect reply.status() == if @passwords.get(name) == choice { 200 } else { 401 }
-      if reply.status() == 200 {
-        @tokens.push(Token { owner: name, client: as_user(name.name).with_login(reply) })
-      }
-    }
-  }
-
-  for token in @tokens {
-    expected = if token.is_replaced { 401 } else if token.owner == @admin { 200 } else { 403 }
-    expect token.client.get("/people").status() == expected
-  }
-}
-
-test "there's one admin, and only the latest passwords and their tokens work" (steps: AccountSteps)
-    with scenarios {
-  set_time_limit(5m)
-  with_server(() => {
-    _ = enter("/join", "ana")
-    var model = AccountModel { admin: :admin, passwords: Map() }
-    for name in [Name.admin, :ana] { model.passwords[name] = :usual }
-    model.check_doors()
-    for step in steps {
-      model.take_step(step)
-      model.check_doors()
-    }
-  })
-}
-
-test "whoever races the admin with the old password is shut out all the same" with scenarios {
-  with_server(() => {
-    (admin, thief) = (log_in("admin"), hire("pia", ["preparer"]))
-    id = id_of(thief)
-    replies = simulate(only: [], () => tasks.map_index(3, i => match i {
-      0 => set_password(admin, id, "a new password")
-      1 => change_password(thief, "pia password", "a thief's password")
-      else => enter("/login", "pia")
-    }))
-
-    expect replies[0].status() == 200 and enter("/login", "pia", "a new password").status() == 200
-    expect enter("/login", "pia", "a thief's password").status() == 401
-    for reply in replies[1..].filter(reply => reply.status() == 200) {
-      expect as_user("pia").with_login(reply).get("/me").status() == 401
-    }
-  })
-}
-
-test "repeating a request from before a password was replaced lets nobody in" with scenarios {
-  with_server(() => {
-    form = "name=pia&password=pia+password"
-    join = anonymous().with_header("idempotency-key", "0b5c7d1e-join-4f6a-9d3c-8e2f1a7b6c5d")
-    login = anonymous().with_header("idempotency-key", "0b5c7d1e-login-4f6a-9d3c-8e2f1a7b6c5d")
-    id = join.post("/join", form, :form).text_at("id")
-    pia = as_user("pia")
-      .with_login(login.post("/login", form, :form))
-      .with_header("idempotency-key", "a")
-    expect change_password(pia, "pia password", "a new password").status() == 200
-    expect set_password(log_in("admin"), id, "the newest password").status() == 200
-
-    expect refusal(join.post("/join", form, :form)) == "409 taken"
-    expect login.post("/login", form, :form).status() == 401
-    expect change_password(pia, "pia password", "a new password").status() == 401
-  })
-}
+pub fn with_server(scene: fn()) { scenarios.run(main, settings: admin_settings, scene) }
 
 // ## Coffees
 
@@ -1415,6 +1091,12 @@ test "canceling shows how much was poured, but not where the odd cups were" with
 }
 
 // ## The whole server
+
+test "a new server doesn't start with bad settings for its admin" with scenarios {
+  settings =
+    each("ADMIN_NAME=admin ADMIN_PASSWORD=short", "ADMIN_NAME=a/b ADMIN_PASSWORD=long-enough")
+  scenarios.run(main, autostart: false, () => { expect run_command(settings).exit_code == 2 })
+}
 
 // Each run has a different fault: a crash, a power loss, a full disk or a failed sync.
 test "whatever fails, a retried request takes one tray and is charged once" with scenarios {
