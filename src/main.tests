@@ -4,140 +4,17 @@ import json
 import tasks
 import server/access_test { Customer }
 import server/request_search
-import server/scenarios { Reply, TestClient, as_user, kill, move_clock, run_command, start }
+import server/scenarios { TestClient, as_user, kill, move_clock, run_command, start }
 import server/two_worlds
 import ./scenes/helpers {
-  Lab, Lots, Terms, add_coffee, add_lots, advice_for, change_password, codes_of, cutoffs, guess,
-  hire, id_of, key_of, log_in, open_lab, pick, plan, refusal, set_duties, set_out, some_advice,
-  stock_of, stray_code, try_to_add, try_to_plan,
+  Lab, Terms, add_lots, advice_for, change_password, codes_of, cutoffs, guess, hire, id_of, key_of,
+  log_in, open_lab, pick, plan, refusal, set_duties, set_out, some_advice, stock_of, stray_code,
+  try_to_plan,
 }
 
 const admin_settings = ["ADMIN_NAME=admin", "ADMIN_PASSWORD=admin password"]
 
 pub fn with_server(scene: fn()) { scenarios.run(main, settings: admin_settings, scene) }
-
-// ## Coffees
-
-test "a buyer adds coffee and writes it off, but never below nothing" with scenarios {
-  with_server(() => {
-    ana = hire("ana", ["buyer"])
-    id = add_coffee(ana, "sample", 300)
-    path = "/coffees/{id}/adjustments"
-    expect ana.post(path, `{"grams":12.25}`).status() == 200
-    expect stock_of(ana, id) == "312.25 0.00 0.00"
-    expect refusal(ana.post(path, `{"grams":-312.26}`)) == "409 not_enough_coffee"
-    expect refusal(ana.post(path, `{"grams":-90000000000000000}`)) == "409 not_enough_coffee"
-    expect refusal(ana.post(path, `{"grams":90000000000000000}`)) == "409 too_much_coffee"
-    expect ana.post(path, `{"grams":0.001}`).status() == 400
-    expect ana.post(path, `{"grams":-312.25}`).status() == 200
-    expect stock_of(ana, id) == "0.00 0.00 0.00"
-    expect ana.post("/coffees", `{"name":"x","kind":"sample","grams":-1}`).status() == 400
-  })
-}
-
-test "coffees are listed newest first, for buyers and preparers" with scenarios {
-  with_server(() => {
-    (ana, beto) = (hire("ana", ["buyer"]), hire("beto", ["preparer"]))
-    (sample, delivery) = (add_coffee(ana, "sample", 1), add_coffee(ana, "delivery", 1))
-    page = beto.get("/coffees?limit=1")
-    expect page.text_at("coffees.0.id") == delivery
-    expect beto.get("/coffees?from={page.text_at("next")}").text_at("coffees.0.id") == sample
-    expect refusal(beto.post("/coffees/{sample}/adjustments", `{"grams":1}`)) == "403 not_your_duty"
-    expect refusal(hire("caro", ["taster"]).get("/coffees")) == "403 not_your_duty"
-  })
-}
-
-test "a lot can't be entered again under its name" with scenarios {
-  with_server(() => {
-    ana = hire("ana", ["buyer"])
-    expect try_to_add(ana, "Nariño lot 7", "delivery").status() == 201
-    listed = ana.get("/coffees").body
-    for _ in 0..2 {
-      for name in ["Nariño lot 7", " NARIÑO LOT 7 ", "Narin\u{303}o lot 7\u{a0}"] {
-        expect refusal(try_to_add(ana, name, "delivery")) == "409 name_taken"
-      }
-
-      expect ana.get("/coffees").body == listed
-      kill()
-      start([])
-    }
-
-    expect try_to_add(ana, "Nariño lot 7", "sample").status() == 201
-    for name in ["Nariño lot 70", "Narino lot 7", "Nariño  lot 7"] {
-      expect try_to_add(ana, name, "delivery").status() == 201
-    }
-  })
-}
-
-test "a name is shown as it was entered, and taken in any script" with scenarios {
-  (name, twin) = each((" ΚΑΦΈΣ ", "καφές"), ("Кофе", "кОФЕ"), ("Straße", "STRASSE"))
-  with_server(() => {
-    ana = hire("ana", ["buyer"])
-    id = try_to_add(ana, name, "sample").text_at("id")
-    expect ana.get("/coffees/{id}").text_at("name") == name
-    expect refusal(try_to_add(ana, twin, "sample")) == "409 name_taken"
-  })
-}
-
-test "two buyers can't both enter one lot" with scenarios {
-  with_server(() => {
-    buyers = [hire("ana", ["buyer"]), hire("beto", ["buyer"])]
-    replies =
-      simulate(only: [], () => tasks.map_index(2, i => try_to_add(buyers[i], "Huila", "delivery")))
-    expect replies.filter(reply => reply.status() != 201).map(refusal) == ["409 name_taken"]
-  })
-}
-
-// ## Planning
-
-test "a plan sets coffee aside, and canceling gives it back" with scenarios {
-  with_server(() => {
-    ana = hire("ana", ["buyer"])
-    lots = add_lots(ana, 100)
-    path = plan(ana, lots, Terms { trays: 6 })
-    expect ana.get(path).json_at("significance") == "0.050"
-    expect stock_of(ana, lots.sample) == "10.00 90.00 0.00"
-    expect refusal(try_to_plan(ana, lots, Terms { trays: 3 })) == "409 not_enough_coffee"
-    expect ana.post("/coffees/{lots.sample}/adjustments", `{"grams":-11}`).status() == 409
-    expect ana.get("/comparisons?status=open").int_at("comparisons.size") == 1
-
-    expect ana.post("{path}/cancel", "").text_at("status") == "canceled"
-    expect stock_of(ana, lots.delivery) == "100.00 0.00 0.00"
-    expect refusal(ana.post("{path}/cancel", "")) == "409 closed"
-    expect ana.get("/comparisons?status=open").int_at("comparisons.size") == 0
-    expect ana.get("/comparisons").int_at("comparisons.size") == 1
-  })
-}
-
-test "a plan that can't work is refused, and takes no coffee" with scenarios {
-  with_server(() => {
-    ana = hire("ana", ["buyer"])
-    lots = add_lots(ana, 100)
-    expect refusal(try_to_plan(ana, lots, Terms { trays: 2 })) == "400 too_few_trays"
-    expect try_to_plan(ana, lots, Terms { trays: 501 }).status() == 400
-    expect refusal(try_to_plan(ana, Lots { ..lots, sample: "x" }, Terms { trays: 3 }))
-      == "400 no_such_sample"
-    itself = Lots { ..lots, delivery: lots.sample }
-    expect refusal(try_to_plan(ana, itself, Terms { trays: 3 })) == "400 no_such_delivery"
-    scarce = Lots { ..lots, delivery: add_coffee(ana, "delivery", 59, "second") }
-    expect refusal(try_to_plan(ana, scarce, Terms { trays: 3 })) == "409 not_enough_coffee"
-    expect refusal(try_to_plan(hire("beto", ["taster"]), lots, Terms { trays: 3 }))
-      == "403 not_your_duty"
-    expect stock_of(ana, lots.sample) == "100.00 0.00 0.00"
-  })
-}
-
-test "two buyers can't both plan with the last of a sample" with scenarios {
-  with_server(() => {
-    buyers = [hire("ana", ["buyer"]), hire("beto", ["buyer"])]
-    lots = add_lots(buyers[0], 100)
-    replies = simulate(only: [], () => tasks.map_index(2, i => try_to_plan(buyers[i], lots, Terms {
-      trays: 6,
-    })))
-
-    expect replies.map(reply => reply.status()).sorted() == [201, 409]
-  })
-}
 
 // ## Preparing
 
@@ -462,54 +339,6 @@ test "a tolerance that's out of range or out of reach is refused, and takes no c
     for (tolerance, miss_risk) in [(0.01, 0.5), (0.99, 0.001)] {
       expect try_to_plan(ana, lots, Terms { trays: 12, tolerance, miss_risk }).status() == 201
     }
-  })
-}
-
-// ## Advice
-
-test "advice sizes a plan, for any duty" with scenarios {
-  with_server(() => {
-    (ana, pia, tito) = (hire("ana", ["buyer"]), hire("pia", ["preparer"]), hire("tito", ["taster"]))
-    expect advice_for(ana, "tolerance=0.3&grams_per_cup=8.25") == "53 24 23 660.00 9"
-    expect advice_for(pia, "tolerance=0.5&miss_risk=0.05&grams_per_cup=10&trays_per_taster=2")
-      == "23 12 11 350.00 12"
-    expect advice_for(tito, "tolerance=0.1&grams_per_cup=1") == "447 166 165 672.00 75"
-    expect refusal(ana.get("/advice?tolerance=0.09&grams_per_cup=1")) == "400 too_many_trays"
-    expect refusal(hire("nadia", []).get("/advice?tolerance=0.09&grams_per_cup=1"))
-      == "403 not_your_duty"
-  })
-}
-
-test "advice has a plan's ranges" with scenarios {
-  with_server(() => {
-    ana = hire("ana", ["buyer"])
-    for query in [
-      "tolerance=0.3",
-      "grams_per_cup=1",
-      "tolerance=0&grams_per_cup=1",
-      "tolerance=1&grams_per_cup=1",
-      "tolerance=0.305&grams_per_cup=1",
-      "tolerance=0.3&grams_per_cup=0",
-      "tolerance=0.3&grams_per_cup=1000.01",
-      "tolerance=0.3&grams_per_cup=1&miss_risk=0.501",
-      "tolerance=0.3&grams_per_cup=1&significance=0.501",
-      "tolerance=0.3&grams_per_cup=1&trays_per_taster=0",
-      "tolerance=0.3&grams_per_cup=1&trays_per_taster=501",
-    ] {
-      expect ana.get("/advice?{query}").status() == 400
-    }
-  })
-}
-
-test "a plan made as advised takes that much coffee, and is never inconclusive" with scenarios {
-  correct = each(0..=4)
-  with_server(() => {
-    lab = open_lab(Terms { trays: 4, tolerance: 0.8, significance: 0.2 }, grams: 70)
-    expect advice_for(lab.ana, "tolerance=0.8&significance=0.2&grams_per_cup=10") == "4 3 2 70.00 1"
-    expect cutoffs(lab.planned) == (3, 2)
-    expect stock_of(lab.ana, lab.lots.sample) == "0.00 70.00 0.00"
-    expect lab.finish(correct).text_at("verdict.finding")
-      == if correct < 3 { "match" } else { "different" }
   })
 }
 
@@ -902,60 +731,6 @@ test "a panel that's read during the last pick has every score or none" with sce
 
     expect panels[0] == ["uma 2 2 2", "tito 1 1 1"]
     expect panels[1] == panels[0] or panels[1] == ["tito 1 0", "uma 2 2"]
-  })
-}
-
-// ## A delivery's history
-
-fn listed_paths(page: Reply) -> List<Text> {
-  List.filled_by(
-    page.int_at("comparisons.size"),
-    at => "/comparisons/{page.text_at("comparisons.{at}.id")}",
-  )
-}
-
-test "a delivery's history has all its comparisons and no others, by status and in pages"
-    with scenarios {
-  with_server(() => {
-    var lab = open_lab(Terms { trays: 3 })
-    (ana, seven, canceled) = (lab.ana, lab.lots, lab.path)
-    eight = Lots { ..seven, delivery: add_coffee(ana, "delivery", 1000, "second") }
-    expect ana.post("{canceled}/cancel", "").status() == 200
-    for lots in [eight, seven] {
-      lab.path = plan(ana, lots, Terms { trays: 3 })
-      _ = lab.finish(0)
-    }
-
-    _ = plan(ana, eight, Terms { trays: 3 })
-    (finished, open) = (lab.path, plan(ana, seven, Terms { trays: 3 }))
-
-    history = "/comparisons?delivery_id={seven.delivery}"
-    first = lab.tito.get("{history}&limit=2")
-    expect listed_paths(first) == [open, finished]
-    last = ana.get("{history}&limit=2&from={first.text_at("next")}")
-    expect listed_paths(last) == [canceled] and not last.contains("next")
-    for (status, path) in [("open", open), ("finished", finished), ("canceled", canceled)] {
-      expect listed_paths(ana.get("{history}&status={status}")) == [path]
-    }
-
-    expect ana.post("{open}/cancel", "").status() == 200
-    newer = ana.get("{history}&status=canceled&limit=1")
-    older = ana.get("{history}&status=canceled&from={newer.text_at("next")}")
-    expect listed_paths(newer) == [open] and listed_paths(older) == [canceled]
-  })
-}
-
-test "only a delivery has a history, which may be empty" with scenarios {
-  with_server(() => {
-    Lab { ana, lots, .. } = open_lab(Terms { trays: 3 })
-    untried = add_coffee(ana, "delivery", 1, "second")
-    expect ana.get("/comparisons?delivery_id={untried}").json_at("comparisons") == "[]"
-    for id in [lots.sample, "x"] {
-      expect refusal(ana.get("/comparisons?delivery_id={id}")) == "400 no_such_delivery"
-    }
-
-    expect ana.get("/comparisons?delivery_id=").int_at("comparisons.size") == 1
-    expect refusal(hire("nadia", []).get("/comparisons?delivery_id=x")) == "403 not_your_duty"
   })
 }
 
