@@ -1,13 +1,26 @@
-// Duties and passwords.
+// Logging out, duties and passwords.
 import tasks
 import server/scenarios { anonymous, as_user, kill, start }
 import ../main { with_server }
 import ./helpers {
-  Lab, Terms, change_password, enter, hire, id_of, log_in, open_lab, pick, refusal, set_out,
+  Lab, Terms, change_password, column, enter, hire, id_of, log_in, open_lab, pick, refusal, set_out,
   set_password,
 }
 
 // ## People
+
+test "logging out ends just that token, for good" with scenarios {
+  with_server(() => {
+    (first, second) = (hire("ana", ["buyer"]), log_in("ana"))
+    expect first.post("/logout", "").status() == 204
+    for _ in 0..2 {
+      expect first.get("/me").status() == 401 and second.get("/me").status() == 200
+      expect anonymous().get("/healthz").status() == 200
+      kill()
+      start([])
+    }
+  })
+}
 
 test "the admin gives out duties, which outlast a crash" with scenarios {
   with_server(() => {
@@ -28,6 +41,30 @@ test "nobody else gives out duties or lists people" with scenarios {
     expect ana.put("/people/{id}/duties", `{"duties":["taster"]}`).status() == 403
     expect ana.get("/people").status() == 403
     expect anonymous().get("/people").status() == 401
+  })
+}
+
+test "people are listed in pages, in the order that they joined" with scenarios {
+  with_server(() => {
+    for name in ["ana", "pia", "tito", "uma"] { expect enter("/join", name).status() == 200 }
+    admin = log_in("admin")
+    first = admin.get("/people?limit=2")
+    second = admin.get("/people?limit=2&from={first.text_at("next")}")
+    last = admin.get("/people?limit=2&from={second.text_at("next")}")
+    expect column(first, "people", "name") == ["admin", "ana"]
+    expect column(second, "people", "name") == ["pia", "tito"]
+    expect column(last, "people", "name") == ["uma"] and not last.contains("next")
+  })
+}
+
+test "each list's limit is from 1 to 200" with scenarios {
+  with_server(() => {
+    (admin, ana) = (log_in("admin"), hire("ana", ["buyer"]))
+    for (member, list) in [(admin, "/people"), (ana, "/coffees"), (ana, "/comparisons")] {
+      for (limit, status) in [(0, 400), (1, 200), (200, 200), (201, 400)] {
+        expect member.get("{list}?limit={limit}").status() == status
+      }
+    }
   })
 }
 

@@ -1,7 +1,10 @@
 // What a start does with the admin's settings.
 import server/scenarios { checkpoint, start }
 import ../main { with_server }
-import ./helpers { enter, hire, id_of, log_in, restart_with, set_duties }
+import ./helpers {
+  change_password, column, enter, hire, id_of, log_in, refusal, restart_with, set_duties,
+  set_password,
+}
 
 test "a start replaces the admin's password, or the admin" with scenarios {
   with_server(() => {
@@ -55,6 +58,24 @@ test "a start with bad settings or none changes no account, and says why" with s
       expect log_in("rosalinda").get("/people").status() == 200
       for member in [former, ana, log_in("ana")] { expect member.get("/people").status() == 403 }
     }
+  })
+}
+
+test "the admin's name ignores case, and only a former admin can change their password"
+    with scenarios {
+  with_server(() => {
+    admin = log_in("admin")
+    restart_with("ADMIN", "admin password")
+    expect column(admin.get("/people"), "people", "name") == ["admin"]
+
+    // This refusal comes before anything is said of the passwords.
+    expect refusal(set_password(admin, id_of(admin), "short")) == "403 set_at_start"
+    expect refusal(change_password(admin, "a wrong password", "a new password"))
+      == "403 set_at_start"
+
+    restart_with("rosa", "rosa password")
+    expect change_password(admin, "admin password", "a new password").status() == 200
+    expect enter("/login", "admin", "a new password").status() == 200
   })
 }
 

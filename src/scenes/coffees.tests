@@ -21,6 +21,29 @@ test "a buyer adds coffee and writes it off, but never below nothing" with scena
   })
 }
 
+test "a name has up to 200 bytes, and isn't blank" with scenarios {
+  with_server(() => {
+    ana = hire("ana", ["buyer"])
+    for name in ["a".repeat(200), "ñ".repeat(100)] {
+      expect try_to_add(ana, name, "sample").status() == 201
+    }
+
+    for name in ["", " ", "a".repeat(201), "ñ".repeat(101)] {
+      expect try_to_add(ana, name, "sample").status() == 400
+    }
+  })
+}
+
+test "a coffee has up to a thousand tonnes" with scenarios {
+  with_server(() => {
+    ana = hire("ana", ["buyer"])
+    expect ana.post("/coffees", `{"name":"x","kind":"sample","grams":1000000000.01}`).status()
+      == 400
+    id = add_coffee(ana, "sample", 1_000_000_000)
+    expect refusal(ana.post("/coffees/{id}/adjustments", `{"grams":0.01}`)) == "409 too_much_coffee"
+  })
+}
+
 test "coffees are listed newest first, for buyers and preparers" with scenarios {
   with_server(() => {
     (ana, beto) = (hire("ana", ["buyer"]), hire("beto", ["preparer"]))

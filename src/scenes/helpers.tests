@@ -7,6 +7,11 @@ import server/scenarios { Reply, TestClient, anonymous, as_user, start }
 // Returns a refusal's status and code.
 pub fn refusal(reply: Reply) -> Text { "{reply.status()} {reply.text_at("error")}" }
 
+// One field of each item in a reply's list, such as each person's name.
+pub fn column(reply: Reply, list: Str, field: Str) -> List<Text> {
+  List.filled_by(reply.int_at("{list}.size"), at => reply.text_at("{list}.{at}.{field}"))
+}
+
 // ## Accounts
 
 // Sends a name and a password to /join or /login. Ana's usual password is "ana password".

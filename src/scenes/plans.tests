@@ -3,8 +3,8 @@ import tasks
 import server/scenarios { Reply }
 import ../main { with_server }
 import ./helpers {
-  Lab, Lots, Terms, add_coffee, add_lots, advice_for, cutoffs, hire, open_lab, plan, refusal,
-  stock_of, try_to_plan,
+  Lab, Lots, Terms, add_coffee, add_lots, advice_for, column, cutoffs, hire, open_lab, plan,
+  refusal, stock_of, try_to_plan,
 }
 
 // ## Planning
@@ -43,6 +43,23 @@ test "a plan that can't work is refused, and takes no coffee" with scenarios {
     expect refusal(try_to_plan(hire("beto", ["taster"]), lots, Terms { trays: 3 }))
       == "403 not_your_duty"
     expect stock_of(ana, lots.sample) == "100.00 0.00 0.00"
+  })
+}
+
+test "a plan is refused for the duty, then the trays, then the sample, then the delivery"
+    with scenarios {
+  with_server(() => {
+    (ana, pia) = (hire("ana", ["buyer"]), hire("pia", ["preparer"]))
+    unknown = Lots { sample: "x", delivery: "y" }
+    expect refusal(try_to_plan(pia, unknown, Terms { trays: 2 })) == "403 not_your_duty"
+    expect refusal(try_to_plan(ana, unknown, Terms { trays: 2 })) == "400 too_few_trays"
+    for (sample, refused) in [
+      (unknown.sample, "400 no_such_sample"),
+      (add_coffee(ana, "sample", 59), "409 not_enough_coffee"),
+      (add_coffee(ana, "sample", 1000, "second"), "400 no_such_delivery"),
+    ] {
+      expect refusal(try_to_plan(ana, Lots { ..unknown, sample }, Terms { trays: 3 })) == refused
+    }
   })
 }
 
@@ -106,13 +123,30 @@ test "a plan made as advised takes that much coffee, and is never inconclusive" 
   })
 }
 
-// ## A delivery's history
+// ## Lists
 
 fn listed_paths(page: Reply) -> List<Text> {
-  List.filled_by(
-    page.int_at("comparisons.size"),
-    at => "/comparisons/{page.text_at("comparisons.{at}.id")}",
-  )
+  column(page, "comparisons", "id").map(id => "/comparisons/{id}")
+}
+
+test "comparisons are listed newest first, fifty to a page" with scenarios {
+  with_server(() => {
+    ana = hire("ana", ["buyer"])
+    lots = add_lots(ana, 10_000)
+    paths = List.filled_by(52, _ => plan(ana, lots, Terms { trays: 3 }))
+    expect ana.post("{paths[50]}/cancel", "").status() == 200
+
+    first = ana.get("/comparisons")
+    expect listed_paths(first) == paths[2..].reversed()
+    expect listed_paths(ana.get("/comparisons?from={first.text_at("next")}"))
+      == [paths[1], paths[0]]
+
+    open = ana.get("/comparisons?status=open")
+    expect listed_paths(open) == [paths[51]] + paths[1..50].reversed()
+    expect listed_paths(ana.get("/comparisons?status=open&from={open.text_at("next")}"))
+      == [paths[0]]
+    expect ana.get("/comparisons?status=done").status() == 400
+  })
 }
 
 test "a delivery's history has all its comparisons and no others, by status and in pages"

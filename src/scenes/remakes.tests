@@ -3,8 +3,8 @@ import tasks
 import server/scenarios { kill, start }
 import ../main { with_server }
 import ./helpers {
-  Lab, Terms, add_lots, advice_for, guess, hire, id_of, key_of, open_lab, pick, plan, refusal,
-  set_duties, set_out, some_advice, stock_of, try_to_plan,
+  Lab, Terms, add_lots, advice_for, codes_of, guess, hire, id_of, key_of, open_lab, pick, plan,
+  refusal, set_duties, set_out, some_advice, stock_of, try_to_plan,
 }
 
 // ## Discarding
@@ -86,6 +86,28 @@ test "a buyer can discard any taster's tray but their own" with scenarios {
     expect ana.post("{path}/trays/2/discard", "").text_at("stage") == "discarded"
     expect hire("bea", ["buyer"]).post("{path}/trays/1/discard", "").text_at("stage") == "discarded"
     expect refusal(ana.post("{path}/trays/1/discard", "")) == "409 wrong_stage"
+  })
+}
+
+test "a taster who loses the duty keeps their tray, and can pick once it's back" with scenarios {
+  with_server(() => {
+    Lab { pia, tito, path, .. } = open_lab(Terms { trays: 3 })
+    _ = set_out(pia, path)
+    tray = tito.post("{path}/taste", "")
+    (code, discard) = (codes_of(tray)[0], "{path}/trays/1/discard")
+
+    set_duties(id_of(tito), [])
+    expect refusal(tito.post(discard, "")) == "403 not_your_duty"
+    expect refusal(pick(tito, path, tray, code)) == "403 not_your_duty"
+
+    set_duties(id_of(tito), ["preparer"])
+    expect refusal(tito.post(discard, "")) == "403 must_pick"
+    expect refusal(pick(tito, path, tray, code)) == "403 not_your_duty"
+    expect tito.get("/me").int_at("holding.number") == 1
+
+    set_duties(id_of(tito), ["taster"])
+    expect refusal(tito.post(discard, "")) == "403 must_pick"
+    expect pick(tito, path, tray, code).status() == 200
   })
 }
 

@@ -1,6 +1,7 @@
 // Preparing and tasting trays, and the limits on how many a taster gets.
+import json
 import tasks
-import server/scenarios { kill, move_clock, start }
+import server/scenarios { TestClient, kill, move_clock, start }
 import ../main { with_server }
 import ./helpers {
   Lab, Terms, add_lots, codes_of, guess, hire, key_of, open_lab, pick, plan, refusal, set_out,
@@ -131,6 +132,45 @@ test "nobody gets on both sides by asking for both at once" with scenarios {
     replies =
       simulate(only: [], () => tasks.map_index(2, i => lab.tito.post("{lab.path}/{steps[i]}", "")))
     expect replies.map(reply => reply.status()) is [201, 403] | [403, 200]
+  })
+}
+
+// ## The list of trays
+
+// Each tray's number, followed by "odd" if it has `odd_code`, and "picked" if it has `picked_code`.
+fn listed_trays(member: TestClient, path: Str) -> List<Text> {
+  json.parse(member.get("{path}/trays").body).at("trays").items().map(tray => {
+    odd = if tray.at("odd_code").opt_int() is none { "" } else { " odd" }
+    picked = if tray.at("picked_code").opt_int() is none { "" } else { " picked" }
+    "{tray.at("number").int()}{odd}{picked}"
+  })
+}
+
+test "a cancel shows people only what they knew, and a finish shows their trays whole"
+    with scenarios {
+  with_server(() => {
+    lab = open_lab(Terms { trays: 6, spare_trays: 2 }, grams: 130)
+    Lab { ana, pia, tito, path, .. } = lab
+    uma = hire("uma", ["taster"])
+    for _ in 0..6 { _ = set_out(pia, path) }
+    guess(tito, path)
+    expect uma.post("{path}/taste", "").int_at("number") == 2
+    expect ana.post("{path}/cancel", "").status() == 200
+
+    expect lab.stocks() == ["40.00 0.00 90.00", "40.00 0.00 90.00"]
+    expect listed_trays(pia, path) == ["1 odd", "2 odd", "3 odd", "4 odd", "5 odd", "6 odd"]
+    expect listed_trays(tito, path) == ["1 picked"]
+    expect listed_trays(uma, path) == ["2"]
+    expect listed_trays(ana, path) == ["1", "2", "3", "4", "5", "6"]
+    expect not uma.get("/me").contains("holding")
+    expect uma.get("/me").int_at("session_trays_left") == 5
+
+    second = plan(ana, add_lots(ana, 60, "second"), Terms { trays: 3 })
+    for _ in 0..3 { _ = set_out(pia, second) }
+    for taster in [tito, tito, uma] { guess(taster, second) }
+    expect listed_trays(tito, second) == ["1 odd picked", "2 odd picked"]
+    expect listed_trays(uma, second) == ["3 odd picked"]
+    expect listed_trays(pia, second) == ["1 odd picked", "2 odd picked", "3 odd picked"]
   })
 }
 
