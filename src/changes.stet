@@ -34,7 +34,13 @@ pub fn change_comparison<T: Owned>(
     before.booking(:delivery),
     after.booking(:delivery),
   )
-  update_sessions(edit state.sessions, id, before.held_trays(), after.held_trays(), now)
+  update_sessions(
+    edit state.sessions,
+    id,
+    before.trays_being_tasted(),
+    after.trays_being_tasted(),
+    now,
+  )
   state.comparisons.put(id, after)
   outcome
 }

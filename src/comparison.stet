@@ -66,6 +66,7 @@ fn Tray.was_given_to(self, person: Str) -> Bool {
 }
 
 fn Tray.was_picked_by(self, person: Str) -> Bool { @stage is :tasted and @taster == some(person) }
+fn Tray.has_right_pick(self) -> Bool { @pick == @order.odd_cup }
 
 // A tray is added when a preparer claims it, so a key doesn't exist until it's needed. The
 // remake of a discarded tray takes its place and its order, which keeps the balance.
@@ -407,7 +408,7 @@ pub fn Comparison.pick(edit self, taster: Str, number: Int, code: Code) {
 }
 
 // The taster and the number of each tray that someone is tasting now.
-pub fn Comparison.held_trays(self) -> List<(Text, Size)> {
+pub fn Comparison.trays_being_tasted(self) -> List<(Text, Size)> {
   // The sessions and the rules on them both go by this list, so it mustn't miss a tray.
   claim every tray in @trays {
     if @status() is :open and tray.stage is :tasting and tray.taster is some(taster) {
@@ -448,7 +449,7 @@ pub fn Comparison.verdict(self) -> Verdict? {
   claim (result is some(found) and found.finding() is :match) == @is_match()
 
   if @status() is not :finished { return none }
-  correct = @trays.count(tray => tray.pick == tray.order.odd_cup)
+  correct = @trays.count(tray => tray.has_right_pick())
   Verdict {
     difference: binomial.judge(@plan.trays, correct, @plan.significance),
     similarity: @plan.tolerance.map(tolerance => similarity.judge(@plan.trays, correct, tolerance)),
@@ -469,7 +470,8 @@ pub spec fn Comparison.is_match(self) -> Bool {
     and similarity.is_within(@plan.trays, score, tolerance)
 }
 
-// Whether the two cups that the taster left are alike.
+// Whether the two cups that the taster left are alike. This doesn't use `has_right_pick`, so that a
+// slip there is caught.
 spec fn found_odd_cup(tray: Tray) -> Bool {
   tray.pick is some(cup) and tray.order.kind_in((cup + 1) % 3) == tray.order.kind_in((cup + 2) % 3)
 }
@@ -547,8 +549,7 @@ pub fn Comparison.panel(self) -> List<Tally> {
   }
 
   prove if is_finished {
-    tallies.sum(tally => tally.correct else 0)
-      == @trays.count(tray => tray.pick == tray.order.odd_cup)
+    tallies.sum(tally => tally.correct else 0) == @trays.count(tray => tray.has_right_pick())
   } by {
     picks_add_up(@tasters.keys(), @trays)
     prove tallies.sum(tally => tally.correct else 0)
@@ -569,7 +570,7 @@ pub fn Comparison.panel(self) -> List<Tally> {
 fn picks_by(trays: [Tray], person: Str) -> Size { trays.count(tray => tray.was_picked_by(person)) }
 
 fn correct_by(trays: [Tray], person: Str) -> Size {
-  trays.count(tray => tray.was_picked_by(person) and tray.pick == tray.order.odd_cup)
+  trays.count(tray => tray.was_picked_by(person) and tray.has_right_pick())
 }
 
 // Each pick is one person's, so counting them person by person counts each once.
@@ -581,7 +582,7 @@ proof fn picks_add_up(people: [Text], trays: [Tray]) {
 
   claim people.sum(person => picks_by(trays, person)) == trays.size
   claim people.sum(person => correct_by(trays, person))
-    == trays.count(tray => tray.pick == tray.order.odd_cup)
+    == trays.count(tray => tray.has_right_pick())
 
   if trays.size > 0 { picks_add_up(people, trays[..trays.size - 1]) }
 }
@@ -621,12 +622,12 @@ pub fn Comparison.booking(self, kind: Kind) -> Booking {
   }
 
   claim result.set_aside + result.used >= @plan.grams_per_cup * @cups_poured(kind)
-  claim result.set_aside.units == @plan.grams_per_cup.units * @cups_held()
-  claim result.used.units == @plan.grams_per_cup.units * @cups_charged(kind)
+  claim result.set_aside.units == @plan.grams_per_cup.units * @cups_set_aside()
+  claim result.used.units == @plan.grams_per_cup.units * @cups_used(kind)
 
   Booking {
-    set_aside: @plan.grams_per_cup * @cups_held(),
-    used: @plan.grams_per_cup * @cups_charged(kind),
+    set_aside: @plan.grams_per_cup * @cups_set_aside(),
+    used: @plan.grams_per_cup * @cups_used(kind),
   }
 }
 
@@ -648,23 +649,24 @@ pub fn spares_are_never_short(
   proof_only(true)
 }
 
-// The two parts of a booking, in cups.
-pub fn Comparison.cups_held(self) -> Int {
-  if @status() is :open { @cups_set_aside() } else { 0 }
+// The two parts of a booking, in cups. They're named for the coffee's grams that they count toward.
+pub fn Comparison.cups_set_aside(self) -> Int {
+  if @status() is :open { @cups_for_any_keys() } else { 0 }
 }
 
-pub fn Comparison.cups_charged(self, kind: Kind) -> Int {
+pub fn Comparison.cups_used(self, kind: Kind) -> Int {
   if @status() is :open { 0 } else { @cups_poured(kind) }
 }
 
-fn Comparison.cups_set_aside(self) -> Int {
+// The most that the planned trays and their remakes could take of either coffee.
+fn Comparison.cups_for_any_keys(self) -> Int {
   order.most_cups_with_remakes(@plan.trays, max(@plan.spare_trays, @replaced.size))
 }
 
 fn Comparison.cups_poured(self, kind: Kind) -> Int {
   claim result
     == @trays.sum(tray => tray.order.cups_of(kind)) + @replaced.sum(wasted => wasted.cups_of(kind))
-  claim 0 <= result <= @cups_set_aside()
+  claim 0 <= result <= @cups_for_any_keys()
 
   // A tray has one cup of each coffee, and a second of one of them. The proof of the rule on saved
   // grams can follow these counts, where it can't follow a sum.

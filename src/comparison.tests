@@ -160,7 +160,7 @@ test "no taster is given the same key twice" (steps: [(Step, u8, u8); 200]) {
 
   for (step, who, luck) in steps {
     person = if step is :prepare | :ready { people[0] } else { people[1 + who % 3] }
-    before = made.held_trays()
+    before = made.trays_being_tasted()
     _ = made.try_step(step, person, luck % 60)
     for tray in made.trays.filter(tray => tray.stage == :tasting) {
       if before.any(held => held.1 == tray.number) { continue }

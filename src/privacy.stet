@@ -102,8 +102,8 @@ pub fn saving_hides_keys(
   prove identical(row.booking(:delivery), other.booking(:delivery))
   prove identical(next.booking(:sample), other_next.booking(:sample))
   prove identical(next.booking(:delivery), other_next.booking(:delivery))
-  prove identical(row.held_trays(), other.held_trays())
-  prove identical(next.held_trays(), other_next.held_trays())
+  prove identical(row.trays_being_tasted(), other.trays_being_tasted())
+  prove identical(next.trays_being_tasted(), other_next.trays_being_tasted())
   ending = outcome(() => changes.change_comparison(edit state, id, now, it => { it = next }))
   other_ending =
     outcome(() => changes.change_comparison(edit twin, id, now, it => { it = other_next }))

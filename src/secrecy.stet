@@ -25,7 +25,7 @@ pub proof fn progress_hides_keys(first: Comparison, second: Comparison) {
   claim first.status() == second.status()
   claim first.left_to_prepare() == second.left_to_prepare()
     and first.discards() == second.discards()
-  claim first.held_trays() == second.held_trays()
+  claim first.trays_being_tasted() == second.trays_being_tasted()
   claim if first.status() is not :finished { first.verdict() is none and second.verdict() is none }
   claim if first.status() is :open {
     every kind: Kind { first.booking(kind) == second.booking(kind) }

@@ -72,14 +72,15 @@ fn State.actor(self, member_id: Str) -> Actor {
 }
 
 fn State.is_tasting(self, taster: Text, tray: TrayId) -> Bool {
-  @comparisons.get(tray.comparison_id) is some(row) and row.held_trays().has((taster, tray.number))
+  @comparisons.get(tray.comparison_id) is some(row)
+    and row.trays_being_tasted().has((taster, tray.number))
 }
 
 // Each tray that's being tasted is the one that its taster's session holds.
 pub spec fn State.sessions_match_trays(self) -> Bool {
   every id: Text {
     if @comparisons.row(id) is some(row) {
-      every held in row.held_trays() {
+      every held in row.trays_being_tasted() {
         @sessions.row(held.0)?.holding == some(TrayId { comparison_id: id, number: held.1 })
       }
     }
@@ -142,7 +143,7 @@ pub State is saved_state.Stored {
     proved require kept_grams_add_up
 
     is_counted = comparisons.all_changes(before.comparisons, (id, _, now) => {
-      (now?.held_trays() else []).all(((taster, number)) => {
+      (now?.trays_being_tasted() else []).all(((taster, number)) => {
         after.session_of(taster).holding == TrayId { comparison_id: id, number }
       })
     })
@@ -205,7 +206,7 @@ inline fn bookings_add_up(before: State, after: State, kind: Kind) -> Bool {
   set_aside_adds_up = after.comparisons.totals_match(
     before.comparisons,
     key: row => row.plan.coffee_id(kind),
-    amount: row => units_in(row, row.cups_held()),
+    amount: row => units_in(row, row.cups_set_aside()),
     totals: after.coffees,
     totals_before: before.coffees,
     total: stock => if stock.kind == kind { stock.set_aside.units } else { 0 },
@@ -214,7 +215,7 @@ inline fn bookings_add_up(before: State, after: State, kind: Kind) -> Bool {
   used_adds_up = after.comparisons.totals_match(
     before.comparisons,
     key: row => row.plan.coffee_id(kind),
-    amount: row => units_in(row, row.cups_charged(kind)),
+    amount: row => units_in(row, row.cups_used(kind)),
     totals: after.coffees,
     totals_before: before.coffees,
     total: stock => if stock.kind == kind { stock.used.units } else { 0 },
