@@ -210,7 +210,7 @@ told to pour in each cup, a verdict's numbers and the advice.
 These are also checked as each change is saved. Their proofs take the store library at its word, and
 the hour is by the server's clock.
 
-**An open comparison gives nothing away** (src/secrecy.stet and src/privacy.stet). These would be just
+**An open comparison gives nothing away** (src/comparison/secrecy.stet and src/privacy.stet). These would be just
 the same if its trays had other keys:
 - Whether a step is accepted, why it's refused, and all that it changes apart from the keys.
 - The stock and the sessions, after any step that leaves the comparison open.

@@ -1,6 +1,6 @@
 // One comparison of a delivery with its sample. Its trays are private to this module, so the rest
 // of the program sees a key only through `trays_for`.
-part secrecy
+part comparison/allowed_changes, comparison/lemmas, comparison/secrecy
 
 import server/store
 import ./binomial { Significance }
@@ -157,70 +157,6 @@ pub fn Comparison.cancel(edit self) {
   @is_canceled = true
 }
 
-// Whether this keeps all that `earlier` had settled.
-pub fn Comparison.follows(self, earlier: Comparison) -> Bool {
-  if earlier.status() is not :open { return self == earlier }
-  @plan == earlier.plan
-    and @trays.size >= earlier.trays.size
-    and @replaced.first_items(earlier.replaced.size) == earlier.replaced
-    and @preparers.has_all(earlier.preparers)
-    and @tasters.has_all(earlier.tasters)
-    and every at, tray in earlier.trays { @trays[at].follows(tray) }
-}
-
-// Whether this may take the place of `earlier`, as the same tray or as its remake.
-fn Tray.follows(self, earlier: Tray) -> Bool {
-  is_same_tray = self == Tray { ..earlier, stage: @stage, taster: @taster, pick: @pick }
-  @order == earlier.order and match earlier.stage {
-    :preparing | :ready => is_same_tray
-    :tasting => is_same_tray and @taster == earlier.taster and @stage is not :preparing | :ready
-    :tasted => self == earlier
-    :discarded => self == earlier or @remembers_tasters_of(earlier)
-  }
-}
-
-fn Tray.remembers_tasters_of(self, earlier: Tray) -> Bool {
-  earlier.earlier_tasters.all(taster => @earlier_tasters.has(taster))
-    and (earlier.taster is not some(taster) or @earlier_tasters.has(taster))
-}
-
-// Whether each tray that has got a taster since `earlier` is still in their hands.
-pub fn Comparison.holds_trays_taken_since(self, earlier: Comparison) -> Bool {
-  every at, tray in @trays {
-    tray.taster is none
-      or (at < earlier.trays.size and earlier.trays[at].taster == tray.taster)
-      or (tray.stage is :tasting and not @is_canceled)
-  }
-}
-
-// Whoever makes a change, with the duties that they have.
-pub data Actor { id: Text, is_buyer: Bool, is_preparer: Bool, is_taster: Bool }
-
-// Whether each tray that has changed since `earlier` is one that the actor has, under the right
-// duty.
-pub fn Comparison.is_work_of(self, actor: Actor, earlier: Comparison) -> Bool {
-  every at, tray in @trays {
-    (at < earlier.trays.size and earlier.trays[at] == tray) or tray.is_work_of(actor)
-  }
-}
-
-fn Tray.is_work_of(self, actor: Actor) -> Bool {
-  match @stage {
-    :preparing | :ready => actor.is_preparer and @preparer == actor.id
-    :tasting | :tasted => actor.is_taster and @taster == some(actor.id)
-    :discarded => actor.is_buyer or (@taster else @preparer) == actor.id
-  }
-}
-
-// Whether a tray that was last in this taster's hands has been discarded since `earlier`.
-pub fn Comparison.has_discarded_tray_of(self, taster: Str, earlier: Comparison) -> Bool {
-  any at, tray in @trays {
-    tray.stage is :discarded
-      and tray.taster == some(taster)
-      and not (at < earlier.trays.size and earlier.trays[at] == tray)
-  }
-}
-
 // ## Preparing
 
 // Gives the preparer a tray to set out, and returns its number.
@@ -355,31 +291,6 @@ pub fn Comparison.claim_to_taste(edit self, taster: Str) -> Size {
 
 fn Comparison.has_had_share(self, taster: Str) -> Bool {
   @plan.trays_per_taster is some(most) and given_to(@trays, taster) >= most
-}
-
-// Every step and every saved change follows the one before, so nothing gives a share back.
-pub proof fn shares_are_kept(earlier: Comparison, later: Comparison, person: Str) {
-  require later.follows(earlier)
-  claim if earlier.plan.trays_per_taster is some(most) {
-    given_to(earlier.trays, person) <= given_to(later.trays, person) <= most
-  }
-
-  if earlier.plan.trays_per_taster is not none {
-    given_to_grows(earlier.trays, later.trays, person)
-  }
-}
-
-proof fn given_to_grows(earlier: [Tray], later: [Tray], person: Str) {
-  require earlier.size <= later.size <= 500
-  require every at, tray in earlier {
-    if tray.was_given_to(person) { later[at].was_given_to(person) }
-  }
-
-  claim given_to(earlier, person) <= given_to(later, person)
-
-  if later.size > 0 {
-    given_to_grows(earlier.first_items(later.size - 1), later[..later.size - 1], person)
-  }
 }
 
 // Records which cup the taster thinks is the odd one.
@@ -573,38 +484,6 @@ fn correct_by(trays: [Tray], person: Str) -> Size {
   trays.count(tray => tray.was_picked_by(person) and tray.has_right_pick())
 }
 
-// Each pick is one person's, so counting them person by person counts each once.
-proof fn picks_add_up(people: [Text], trays: [Tray]) {
-  require people.all_distinct(person => person) and trays.size <= 500
-  require every tray in trays {
-    tray.stage is :tasted and tray.taster is some(taster) and people.has(taster)
-  }
-
-  claim people.sum(person => picks_by(trays, person)) == trays.size
-  claim people.sum(person => correct_by(trays, person))
-    == trays.count(tray => tray.has_right_pick())
-
-  if trays.size > 0 { picks_add_up(people, trays[..trays.size - 1]) }
-}
-
-// The people who have a pick are those whom the trays name, and neither list has anyone twice.
-proof fn pickers_add_up(people: [Text], trays: [Tray]) {
-  require people.all_distinct(person => person) and trays.size <= 500
-  require every tray in trays {
-    tray.stage is :tasted and tray.taster is some(taster) and people.has(taster)
-  }
-
-  claim people.count(person => picks_by(trays, person) > 0)
-    == Set.of(trays.filter_map(tray => tray.taster)).size
-
-  pickers = people.filter(person => picks_by(trays, person) > 0)
-  named = Set.of(trays.filter_map(tray => tray.taster)).keys()
-  prove every person in pickers { trays.filter_map(tray => tray.taster).has(person) }
-
-  pigeonhole(pickers, person => person, named)
-  pigeonhole(named, person => person, pickers)
-}
-
 // ## Coffee
 
 // How much of one coffee this comparison accounts for. A tray takes two cups of one coffee and one
@@ -629,24 +508,6 @@ pub fn Comparison.booking(self, kind: Kind) -> Booking {
     set_aside: @plan.grams_per_cup * @cups_set_aside(),
     used: @plan.grams_per_cup * @cups_used(kind),
   }
-}
-
-// While the plan has a spare left, a coffee accepts the booking for the next tray, even if it
-// hasn't a gram that's free. This doesn't run.
-pub fn spares_are_never_short(
-  edit made: Comparison,
-  edit stock: Coffee,
-  kind: Kind,
-  preparer: Str,
-  luck: Draw,
-) -> ProofOnly<Bool> fails nothing {
-  claim result
-
-  has_spare = made.replaced.size < made.plan.spare_trays
-  was = made.booking(kind)
-  _ = made.claim_to_prepare(preparer, luck) catch _ { return proof_only(true) }
-  stock.rebook(was, made.booking(kind)) catch _ { return proof_only(not has_spare) }
-  proof_only(true)
 }
 
 // The two parts of a booking, in cups. They're named for the coffee's grams that they count toward.
@@ -676,13 +537,4 @@ fn Comparison.cups_poured(self, kind: Kind) -> Int {
   prove @trays.size + seconds <= order.most_cups_for(@trays.size) by { cases kind }
   prove order.most_cups_for(@trays.size) <= order.most_cups_for(@plan.trays)
   @trays.size + seconds + @replaced.size + wasted_seconds
-}
-
-proof fn cups_by_order(trays: [Tray], kind: Kind) {
-  require trays.size <= 500
-  claim trays.size == Order.all.sum(each => uses(trays, each))
-  claim trays.count(tray => tray.order.pair_kind == kind)
-    == Order.all.sum(each => if each.pair_kind == kind { uses(trays, each) } else { 0 })
-
-  if trays.size > 0 { cups_by_order(trays[..trays.size - 1], kind) }
 }

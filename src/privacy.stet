@@ -1,5 +1,5 @@
 // Proves that the replies about an open comparison, and what its steps save, don't depend on its
-// keys. secrecy.stet proves that of the steps themselves. None of this runs.
+// keys. comparison/secrecy.stet proves that of the steps themselves. None of this runs.
 //
 // A route that writes takes a step, saves it and replies. Each of those is proved, and main.tests
 // checks the routes that join them up.
