@@ -1,6 +1,6 @@
 // One comparison of a delivery with its sample. Its trays are private to this module, so the rest
 // of the program sees a key only through `trays_for`.
-part comparison/steps
+part comparison/steps, comparison/results, comparison/booking
 part comparison/allowed_changes, comparison/lemmas, comparison/secrecy
 
 import server/store
@@ -153,206 +153,4 @@ pub fn Comparison.trays_being_tasted(self) -> List<(Text, Size)> {
 
   if @status() is not :open { return [] }
   @trays.filter(tray => tray.stage == :tasting).filter_map(tray => (try tray.taster, tray.number))
-}
-
-// ## The verdict
-
-pub fn Comparison.verdict(self) -> Verdict? {
-  spec score = @trays.count(tray => found_odd_cup(tray))
-  claim (result is not none) == @is_all_tasted()
-  claim if result is some(found) {
-    found.difference.trays == @plan.trays
-      and found.difference.correct == score
-      and found.difference.is_different
-        == binomial.beats_guessing(@plan.trays, score, @plan.significance)
-  }
-
-  claim if result is some(found) {
-    if @plan.tolerance is some(tolerance) {
-      found.similarity?.is_within == some(similarity.is_within(@plan.trays, score, tolerance))
-    } else {
-      found.similarity is none
-    }
-  }
-
-  claim (result is some(found) and found.finding() is :match) == @is_match()
-
-  if @status() is not :finished { return none }
-  correct = @trays.count(tray => tray.has_right_pick())
-  Verdict {
-    difference: binomial.judge(@plan.trays, correct, @plan.significance),
-    similarity: @plan.tolerance.map(tolerance => similarity.judge(@plan.trays, correct, tolerance)),
-    tasters: Set.of(@trays.filter_map(tray => tray.taster)).size,
-  }
-}
-
-spec fn Comparison.is_all_tasted(self) -> Bool {
-  not @is_canceled and @trays.size == @plan.trays and every tray in @trays { tray.stage is :tasted }
-}
-
-// When a delivery is to be called a match.
-pub spec fn Comparison.is_match(self) -> Bool {
-  score = @trays.count(tray => found_odd_cup(tray))
-  @is_all_tasted()
-    and not binomial.beats_guessing(@plan.trays, score, @plan.significance)
-    and @plan.tolerance is some(tolerance)
-    and similarity.is_within(@plan.trays, score, tolerance)
-}
-
-// Whether the two cups that the taster left are alike. This doesn't use `has_right_pick`, so that a
-// slip there is caught.
-spec fn found_odd_cup(tray: Tray) -> Bool {
-  tray.pick is some(cup) and tray.order.kind_in((cup + 1) % 3) == tray.order.kind_in((cup + 2) % 3)
-}
-
-// ## What each person may know
-
-pub data TrayView {
-  number: Size,
-  stage: Stage,
-  codes: Codes,
-  preparer: Text,
-  taster: Text?,
-  key: Order?,
-  pick: Cup?,
-}
-
-// Until the comparison has finished, a key is only for its preparer and a pick only for its taster,
-// so nobody can keep a running score.
-pub fn Comparison.trays_for(self, person: Str) -> List<TrayView> {
-  claim if @status() is not :finished {
-    every view in result {
-      (view.key is none
-          or (view.preparer == person and @preparers.has(person) and not @tasters.has(person)))
-        and (view.pick is none or view.taster == some(person))
-    }
-  }
-
-  // What a preparer is told to pour is what the pick will be judged against.
-  claim result.size == @trays.size
-  claim every at, tray in @trays {
-    result[at].number == tray.number
-      and result[at].codes == tray.codes
-      and if tray.preparer == person { result[at].key == tray.order }
-  }
-
-  is_finished = @status() is :finished
-  @trays.map(tray => TrayView {
-    number: tray.number,
-    stage: tray.stage,
-    codes: tray.codes,
-    preparer: tray.preparer,
-    taster: tray.taster,
-    key: if is_finished or tray.preparer == person { tray.order } else { none },
-    pick: if is_finished or tray.taster == some(person) { tray.pick } else { none },
-  })
-}
-
-// How one taster has done.
-pub data Tally { taster: Text, trays_given: Size, picks: Size, correct: Size? }
-
-// A tally for everyone who has claimed a tray to taste. A score would tell its taster keys, and a
-// buyer the verdict, so there's none unless the comparison has finished.
-pub fn Comparison.panel(self) -> List<Tally> {
-  claim every tally in result { (tally.correct is not none) == @is_all_tasted() }
-  claim result.map(tally => tally.taster) == @tasters.keys()
-  claim result.all_distinct(tally => tally.taster)
-  claim if @verdict() is some(found) {
-    result.sum(tally => tally.picks) == @plan.trays
-      and result.sum(tally => tally.correct else 0) == found.difference.correct
-      and result.count(tally => tally.picks > 0) == found.tasters
-  }
-
-  is_finished = @status() is :finished
-  tallies = @tasters.keys().map(taster => Tally {
-    taster,
-    trays_given: given_to(@trays, taster),
-    picks: picks_by(@trays, taster),
-    correct: if is_finished { correct_by(@trays, taster) } else { none },
-  })
-
-  prove if is_finished { tallies.sum(tally => tally.picks) == @plan.trays } by {
-    picks_add_up(@tasters.keys(), @trays)
-    prove tallies.sum(tally => tally.picks)
-      == @tasters.keys().sum(person => picks_by(@trays, person))
-  }
-
-  prove if is_finished {
-    tallies.sum(tally => tally.correct else 0) == @trays.count(tray => tray.has_right_pick())
-  } by {
-    picks_add_up(@tasters.keys(), @trays)
-    prove tallies.sum(tally => tally.correct else 0)
-      == @tasters.keys().sum(person => correct_by(@trays, person))
-  }
-
-  prove if is_finished {
-    tallies.count(tally => tally.picks > 0) == Set.of(@trays.filter_map(tray => tray.taster)).size
-  } by {
-    pickers_add_up(@tasters.keys(), @trays)
-    prove tallies.count(tally => tally.picks > 0)
-      == @tasters.keys().count(person => picks_by(@trays, person) > 0)
-  }
-
-  tallies
-}
-
-fn picks_by(trays: [Tray], person: Str) -> Size { trays.count(tray => tray.was_picked_by(person)) }
-
-fn correct_by(trays: [Tray], person: Str) -> Size {
-  trays.count(tray => tray.was_picked_by(person) and tray.has_right_pick())
-}
-
-// ## Coffee
-
-// How much of one coffee this comparison accounts for. A tray takes two cups of one coffee and one
-// of the other, so stock that fell with each tray would give its key away. An open comparison
-// therefore holds enough for any keys, and is charged for what it poured once it has closed.
-pub fn Comparison.booking(self, kind: Kind) -> Booking {
-  // While it's open, this depends on no key.
-  claim if @status() is :open {
-    result.used == 0
-      and result.set_aside
-        == @plan.grams_per_cup
-          * (order.most_cups_for(@plan.trays) + 2 * max(@plan.spare_trays, @replaced.size))
-  } else {
-    result.set_aside == 0 and result.used == @plan.grams_per_cup * @cups_poured(kind)
-  }
-
-  claim result.set_aside + result.used >= @plan.grams_per_cup * @cups_poured(kind)
-  claim result.set_aside.units == @plan.grams_per_cup.units * @cups_set_aside()
-  claim result.used.units == @plan.grams_per_cup.units * @cups_used(kind)
-
-  Booking {
-    set_aside: @plan.grams_per_cup * @cups_set_aside(),
-    used: @plan.grams_per_cup * @cups_used(kind),
-  }
-}
-
-// The two parts of a booking, in cups. They're named for the coffee's grams that they count toward.
-pub fn Comparison.cups_set_aside(self) -> Int {
-  if @status() is :open { @cups_for_any_keys() } else { 0 }
-}
-
-pub fn Comparison.cups_used(self, kind: Kind) -> Int {
-  if @status() is :open { 0 } else { @cups_poured(kind) }
-}
-
-// The most that the planned trays and their remakes could take of either coffee.
-fn Comparison.cups_for_any_keys(self) -> Int {
-  order.most_cups_with_remakes(@plan.trays, max(@plan.spare_trays, @replaced.size))
-}
-
-fn Comparison.cups_poured(self, kind: Kind) -> Int {
-  claim result
-    == @trays.sum(tray => tray.order.cups_of(kind)) + @replaced.sum(wasted => wasted.cups_of(kind))
-  claim 0 <= result <= @cups_for_any_keys()
-
-  // A tray has one cup of each coffee, and a second of one of them. The proof of the rule on saved
-  // grams can follow these counts, where it can't follow a sum.
-  seconds = @trays.count(tray => tray.order.pair_kind == kind)
-  wasted_seconds = @replaced.count(wasted => wasted.pair_kind == kind)
-  proof cups_by_order(@trays, kind)
-  prove @trays.size + seconds <= order.most_cups_for(@trays.size) by { cases kind }
-  prove order.most_cups_for(@trays.size) <= order.most_cups_for(@plan.trays)
-  @trays.size + seconds + @replaced.size + wasted_seconds
 }
