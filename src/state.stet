@@ -165,15 +165,6 @@ pub State is saved_state.Stored {
       tx.keeps_rule("a session's count never falls, and its rest is never cut short", rest_is_kept)
     proved require kept_rest_is_kept
 
-    actor = before.actor(tx.user_id)
-    is_own_work = comparisons.all_changes(before.comparisons, (_, was, now) => {
-      now is not some(later) or later.is_work_of(actor, was else Comparison(later.plan))
-    })
-
-    kept_is_own_work =
-      tx.keeps_rule("people work only on their own trays, and only in their duties", is_own_work)
-    proved require kept_is_own_work
-
     // A session only counts a tray that's in hand when a change is saved.
     is_held_first = comparisons.all_changes(before.comparisons, (_, was, now) => {
       now is not some(later) or later.holds_trays_taken_since(was else Comparison(later.plan))
@@ -183,15 +174,14 @@ pub State is saved_state.Stored {
       tx.keeps_rule("a tray is saved in its taster's hands before it's put down", is_held_first)
     proved require kept_is_held_first
 
-    // The verdict counts on a guess from whoever is unsure.
-    no_guess_skipped = comparisons.all_changes(before.comparisons, (_, was, now) => {
-      now is not some(later)
-        or not later.has_discarded_tray_of(tx.user_id, was else Comparison(later.plan))
+    actor = before.actor(tx.user_id)
+    is_own_work = comparisons.all_changes(before.comparisons, (_, was, now) => {
+      now is not some(later) or later.is_work_of(actor, was else Comparison(later.plan))
     })
 
-    kept_no_guess_skipped =
-      tx.keeps_rule("nobody discards a tray that they hold to taste", no_guess_skipped)
-    proved require kept_no_guess_skipped
+    kept_is_own_work =
+      tx.keeps_rule("people work only on their own trays, and only in their duties", is_own_work)
+    proved require kept_is_own_work
 
     // The two guarded rules are proved from a fact that every change keeps true.
     if not tx.skips_proof {

@@ -193,7 +193,8 @@ test "people work only on their own trays, and only in their duties" {
 }
 
 test "nobody discards a tray that they hold to taste" {
-  (caller, broken) = each(("tito", "nobody discards a tray that they hold to taste"), ("ana", ""))
+  rule = "people work only on their own trays, and only in their duties"
+  (caller, broken) = each(("tito", rule), ("ana", ""))
   var before = tasting()
   before.people.put("tito", Person { name: "tito", duties: [each(Duty.all)] })
   expect broken_rule(before, caller, state => {

@@ -41,8 +41,7 @@ pub fn Comparison.holds_trays_taken_since(self, earlier: Comparison) -> Bool {
 // Whoever makes a change, with the duties that they have.
 pub data Actor { id: Text, is_buyer: Bool, is_preparer: Bool, is_taster: Bool }
 
-// Whether each tray that has changed since `earlier` is one that the actor has, under the right
-// duty.
+// Whether each tray that has changed since `earlier` is one that the actor may bring to its stage.
 pub fn Comparison.is_work_of(self, actor: Actor, earlier: Comparison) -> Bool {
   every at, tray in @trays {
     (at < earlier.trays.size and earlier.trays[at] == tray) or tray.is_work_of(actor)
@@ -53,15 +52,15 @@ fn Tray.is_work_of(self, actor: Actor) -> Bool {
   match @stage {
     :preparing | :ready => actor.is_preparer and @preparer == actor.id
     :tasting | :tasted => actor.is_taster and @taster == some(actor.id)
-    :discarded => actor.is_buyer or (@taster else @preparer) == actor.id
+    :discarded => @may_be_discarded_by(actor)
   }
 }
 
-// Whether a tray that was last in this taster's hands has been discarded since `earlier`.
-pub fn Comparison.has_discarded_tray_of(self, taster: Str, earlier: Comparison) -> Bool {
-  any at, tray in @trays {
-    tray.stage is :discarded
-      and tray.taster == some(taster)
-      and not (at < earlier.trays.size and earlier.trays[at] == tray)
+// Its taster never may, even if they're a buyer, since the verdict counts on a guess from whoever
+// is unsure. Any other buyer may, and so may its preparer until a taster has it.
+fn Tray.may_be_discarded_by(self, actor: Actor) -> Bool {
+  match @taster {
+    some(taster) => actor.is_buyer and taster != actor.id
+    none => actor.is_buyer or @preparer == actor.id
   }
 }
