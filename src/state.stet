@@ -61,135 +61,72 @@ pub fn State.is_buyer(self, member_id: Str) -> Bool { @duties_of(member_id).has(
 
 pub fn State.session_of(self, member_id: Str) -> Session { @sessions.get(member_id) else Session() }
 
-fn State.actor(self, member_id: Str) -> Actor {
-  duties = @duties_of(member_id)
-  Actor {
-    id: member_id,
-    is_buyer: duties.has(:buyer),
-    is_preparer: duties.has(:preparer),
-    is_taster: duties.has(:taster),
-  }
-}
-
-fn State.is_tasting(self, taster: Text, tray: TrayId) -> Bool {
-  @comparisons.get(tray.comparison_id) is some(row)
-    and row.trays_being_tasted().has((taster, tray.number))
-}
-
-// Each tray that's being tasted is the one that its taster's session holds.
-pub spec fn State.sessions_match_trays(self) -> Bool {
-  every id: Text {
-    if @comparisons.row(id) is some(row) {
-      every held in row.trays_being_tasted() {
-        @sessions.row(held.0)?.holding == some(TrayId { comparison_id: id, number: held.1 })
-      }
-    }
-  }
-}
-
-pub proof fn new_sessions_match_trays() { claim State {}.sessions_match_trays() }
-
 pub State is saved_state.Stored {
   keeps_members = true
 
   fn rules(before: State, after: State, edit tx: Tx) {
-    // A new table won't compile until it's listed here.
-    State { people, coffees, comparisons, sessions, admin_hash: _ } = after
+    // A new table won't compile until it's listed here, as a reminder to give it rules.
+    State { people: _, coffees: _, comparisons: _, sessions: _, admin_hash: _ } = after
 
-    set_by_admin = people.all_changes(before.people, (_, _, _) => tx.role >= admin_role)
-    kept_set_by_admin = tx.keeps_rule("only the admin gives out duties", set_by_admin)
-    proved require kept_set_by_admin
+    keep_record(before, after, edit tx)
+    keep_stock(before, after, edit tx)
+    keep_sessions(before, after, edit tx)
+    keep_duties(before, after, edit tx)
 
-    is_buyer = before.is_buyer(tx.user_id)
-    stocked_by_buyer = coffees.all_changes(before.coffees, (_, was, now) => {
-      is_buyer or was?.received == now?.received
-    })
+    // This line can't move to `keep_sessions`. Only a function that has a `proved require` of its
+    // own passes its helpers' on to the routes.
+    if not tx.skips_proof {
+      proved require if before.sessions_match_trays() { after.sessions_match_trays() }
+    }
+  }
+}
 
-    kept_stocked_by_buyer =
-      tx.keeps_rule("only a buyer adds coffee or writes it off", stocked_by_buyer)
-    proved require kept_stocked_by_buyer
+// ## The record
 
-    has_own_name = coffees.all_new_values(
-      before.coffees,
-      stock => stock.name_key(),
-      key => coffees.count_by(it => it.name, key) <= 1,
-    )
-
-    kept_has_own_name =
-      tx.keeps_rule("no coffee is given the name of another of its kind", has_own_name)
-    proved require kept_has_own_name
-
-    planned_by_buyer = comparisons.all_changes(before.comparisons, (_, was, now) => {
-      is_buyer or was?.is_canceled == now?.is_canceled
-    })
-
-    kept_planned_by_buyer =
-      tx.keeps_rule("only a buyer plans or cancels a comparison", planned_by_buyer)
-    proved require kept_planned_by_buyer
-
-    record_stands = comparisons.all_changes(before.comparisons, (_, was, now) => match (was, now) {
+inline fn keep_record(before: State, after: State, edit tx: Tx) {
+  record_stands = after.comparisons.all_changes(before.comparisons, (_, was, now) => {
+    match (was, now) {
       (some(earlier), some(later)) => later.follows(earlier)
       (some(_), none) => false
       (none, _) => true
-    })
-
-    kept_record_stands = tx.keeps_rule("a comparison's record is never rewritten", record_stands)
-    proved require kept_record_stands
-
-    grams_add_up =
-      bookings_add_up(before, after, :sample) and bookings_add_up(before, after, :delivery)
-    kept_grams_add_up =
-      tx.keeps_rule("a coffee's grams are those that its comparisons have booked", grams_add_up)
-    proved require kept_grams_add_up
-
-    is_counted = comparisons.all_changes(before.comparisons, (id, _, now) => {
-      (now?.trays_being_tasted() else []).all(((taster, number)) => {
-        after.session_of(taster).holding == TrayId { comparison_id: id, number }
-      })
-    })
-
-    tx.guard_rule("a tray that's being tasted counts toward a session", is_counted)
-
-    // Otherwise the rest could start, or a second tray be taken, while the first is still in hand.
-    is_still_counted = sessions.all_changes(before.sessions, (taster, was, now) => {
-      was?.holding is not some(tray) or now?.holding == tray or not after.is_tasting(taster, tray)
-    })
-
-    tx.guard_rule("a session holds its tray until that's put down", is_still_counted)
-
-    rest_is_kept = sessions.all_changes(before.sessions, (_, was, now) => {
-      now is some(later) and later.follows(was else Session(), tx.now)
-    })
-
-    kept_rest_is_kept =
-      tx.keeps_rule("a session's count never falls, and its rest is never cut short", rest_is_kept)
-    proved require kept_rest_is_kept
-
-    // A session only counts a tray that's in hand when a change is saved.
-    is_held_first = comparisons.all_changes(before.comparisons, (_, was, now) => {
-      now is not some(later) or later.holds_trays_taken_since(was else Comparison(later.plan))
-    })
-
-    kept_is_held_first =
-      tx.keeps_rule("a tray is saved in its taster's hands before it's put down", is_held_first)
-    proved require kept_is_held_first
-
-    actor = before.actor(tx.user_id)
-    is_own_work = comparisons.all_changes(before.comparisons, (_, was, now) => {
-      now is not some(later) or later.is_work_of(actor, was else Comparison(later.plan))
-    })
-
-    kept_is_own_work =
-      tx.keeps_rule("people work only on their own trays, and only in their duties", is_own_work)
-    proved require kept_is_own_work
-
-    // The two guarded rules are proved from a fact that every change keeps true.
-    if not tx.skips_proof {
-      proved require if before.sessions_match_trays() { after.sessions_match_trays() }
-      proved require if before.sessions_match_trays() { is_counted }
-      proved require if before.sessions_match_trays() { is_still_counted }
     }
-  }
+  })
+
+  kept_record_stands = tx.keeps_rule("a comparison's record is never rewritten", record_stands)
+  proved require kept_record_stands
+}
+
+// Whether `rule(earlier, later)` holds of each comparison that has changed. A new one is compared
+// with its bare plan, so that any trays which it's saved with count as changes too. A removed one
+// is left to `keep_record`, which refuses it.
+inline fn all_tray_changes(
+  before: State,
+  after: State,
+  rule: fn(Comparison, Comparison) -> Bool,
+) -> Bool {
+  after.comparisons.all_changes(before.comparisons, (_, was, now) => {
+    now is not some(later) or rule(was else Comparison(later.plan), later)
+  })
+}
+
+// ## The stock
+
+inline fn keep_stock(before: State, after: State, edit tx: Tx) {
+  has_own_name = after.coffees.all_new_values(
+    before.coffees,
+    stock => stock.name_key(),
+    key => after.coffees.count_by(it => it.name, key) <= 1,
+  )
+
+  kept_has_own_name =
+    tx.keeps_rule("no coffee is given the name of another of its kind", has_own_name)
+  proved require kept_has_own_name
+
+  grams_add_up =
+    bookings_add_up(before, after, :sample) and bookings_add_up(before, after, :delivery)
+  kept_grams_add_up =
+    tx.keeps_rule("a coffee's grams are those that its comparisons have booked", grams_add_up)
+  proved require kept_grams_add_up
 }
 
 inline fn bookings_add_up(before: State, after: State, kind: Kind) -> Bool {
@@ -218,4 +155,104 @@ inline fn bookings_add_up(before: State, after: State, kind: Kind) -> Bool {
 // counts as more than any coffee has.
 fn units_in(row: Comparison, cups: Int) -> Int {
   row.plan.grams_per_cup.units.checked_mul(cups) else Int.max_value()
+}
+
+// ## Sessions
+
+inline fn keep_sessions(before: State, after: State, edit tx: Tx) {
+  is_counted = after.comparisons.all_changes(before.comparisons, (id, _, now) => {
+    (now?.trays_being_tasted() else []).all(((taster, number)) => {
+      after.session_of(taster).holding == TrayId { comparison_id: id, number }
+    })
+  })
+
+  tx.guard_rule("a tray that's being tasted counts toward a session", is_counted)
+
+  // Otherwise the rest could start, or a second tray be taken, while the first is still in hand.
+  is_still_counted = after.sessions.all_changes(before.sessions, (taster, was, now) => {
+    was?.holding is not some(tray) or now?.holding == tray or not after.is_tasting(taster, tray)
+  })
+
+  tx.guard_rule("a session holds its tray until that's put down", is_still_counted)
+
+  // Those two guarded rules are proved from a fact that `State.rules` has every change keep true.
+  if not tx.skips_proof {
+    proved require if before.sessions_match_trays() { is_counted }
+    proved require if before.sessions_match_trays() { is_still_counted }
+  }
+
+  // A session only counts a tray that's in hand when a change is saved.
+  is_held_first =
+    all_tray_changes(before, after, (earlier, later) => later.holds_trays_taken_since(earlier))
+  kept_is_held_first =
+    tx.keeps_rule("a tray is saved in its taster's hands before it's put down", is_held_first)
+  proved require kept_is_held_first
+
+  rest_is_kept = after.sessions.all_changes(before.sessions, (_, was, now) => {
+    now is some(later) and later.follows(was else Session(), tx.now)
+  })
+
+  kept_rest_is_kept =
+    tx.keeps_rule("a session's count never falls, and its rest is never cut short", rest_is_kept)
+  proved require kept_rest_is_kept
+}
+
+fn State.is_tasting(self, taster: Text, tray: TrayId) -> Bool {
+  @comparisons.get(tray.comparison_id) is some(row)
+    and row.trays_being_tasted().has((taster, tray.number))
+}
+
+// Each tray that's being tasted is the one that its taster's session holds.
+pub spec fn State.sessions_match_trays(self) -> Bool {
+  every id: Text {
+    if @comparisons.row(id) is some(row) {
+      every held in row.trays_being_tasted() {
+        @sessions.row(held.0)?.holding == some(TrayId { comparison_id: id, number: held.1 })
+      }
+    }
+  }
+}
+
+pub proof fn new_sessions_match_trays() { claim State {}.sessions_match_trays() }
+
+// ## Who may act
+
+inline fn keep_duties(before: State, after: State, edit tx: Tx) {
+  set_by_admin = after.people.all_changes(before.people, (_, _, _) => tx.role >= admin_role)
+  kept_set_by_admin = tx.keeps_rule("only the admin gives out duties", set_by_admin)
+  proved require kept_set_by_admin
+
+  actor = before.actor(tx.user_id)
+  stocked_by_buyer = after.coffees.all_changes(before.coffees, (_, was, now) => {
+    actor.is_buyer or was?.received == now?.received
+  })
+
+  kept_stocked_by_buyer =
+    tx.keeps_rule("only a buyer adds coffee or writes it off", stocked_by_buyer)
+  proved require kept_stocked_by_buyer
+
+  planned_by_buyer = after.comparisons.all_changes(before.comparisons, (_, was, now) => {
+    actor.is_buyer or was?.is_canceled == now?.is_canceled
+  })
+
+  kept_planned_by_buyer =
+    tx.keeps_rule("only a buyer plans or cancels a comparison", planned_by_buyer)
+  proved require kept_planned_by_buyer
+
+  // This includes who may discard a tray.
+  is_own_work =
+    all_tray_changes(before, after, (earlier, later) => later.is_work_of(actor, earlier))
+  kept_is_own_work =
+    tx.keeps_rule("people work only on their own trays, and only in their duties", is_own_work)
+  proved require kept_is_own_work
+}
+
+fn State.actor(self, member_id: Str) -> Actor {
+  duties = @duties_of(member_id)
+  Actor {
+    id: member_id,
+    is_buyer: duties.has(:buyer),
+    is_preparer: duties.has(:preparer),
+    is_taster: duties.has(:taster),
+  }
 }
