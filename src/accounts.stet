@@ -3,12 +3,12 @@
 // own trays.
 import error
 import json { Json }
-import unicode
 import server/account
 import server/http { Anyone, NoLimit, Request, Response, SignedIn, Staff }
-import server/members
+import server/members { Member }
 import server/verbs { Verbs }
 import ./paging
+import ./password_rule
 import ./session { TrayId }
 import ./state { admin_role, database, Duty, Person }
 
@@ -88,7 +88,9 @@ fn set_duties(caller: Staff<Text>, request: Request, id: Str, new: NewDuties) ->
 data NewPassword is Json { password: Text }
 
 fn set_password(caller: Staff<Text>, request: Request, id: Str, new: NewPassword) -> Response {
-  check_new_password(id, new.password)
+  owner = error.found(database.members().get(id))
+  refuse_admin_account(owner)
+  refuse_name_as_password(owner, new.password)
   hash = members.hash_password(new.password, database)
   database.write(request, caller, (state, tx) => {
     name = error.found(tx.members.get(id)).name
@@ -101,26 +103,24 @@ data PasswordChange is Json { old_password: account.Password, password: Text }
 
 // server/members adds the new token to the reply.
 fn change_password(caller: SignedIn<Text>, request: Request, change: PasswordChange) -> Response {
-  check_new_password(caller.id, change.password)
+  owner = error.found(database.members().get(caller.id))
+  refuse_admin_account(owner)
+  refuse_name_as_password(owner, change.password)
   password = account.Password(change.password)
   members.new_password(request, caller, change.old_password, password, database, (_, _) => {
     http.json(200, json.object().finish())
   })
 }
 
-// Names and roles don't change while the server runs, so this can come before the change.
-fn check_new_password(id: Str, password: Str) {
-  member = error.found(database.members().get(id))
-  if member.role >= admin_role {
+// Names and roles don't change while the server runs, so these two checks can come before a change.
+fn refuse_admin_account(owner: Member) {
+  if owner.role >= admin_role {
     fail error.forbidden("The admin's password is set as the server starts.", "set_at_start")
-  }
-
-  if is_same_as_name(password, member.name) {
-    fail error.bad_request("The password can't be the account's name.", "bad_password")
   }
 }
 
-// Joining refuses such a password, but server/members' other ways to set one don't.
-pub fn is_same_as_name(password: Str, name: Str) -> Bool {
-  unicode.name_key(password) == unicode.name_key(name)
+fn refuse_name_as_password(owner: Member, password: Str) {
+  if password_rule.is_same_as_name(password, owner.name) {
+    fail error.bad_request("The password can't be the account's name.", "bad_password")
+  }
 }

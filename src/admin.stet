@@ -4,7 +4,7 @@ import server/account
 import server/config
 import server/members
 import server/rules
-import ./accounts
+import ./password_rule
 import ./state { admin_role, database }
 
 // A bad setting changes no account. It stops only a new server, which would be no use without an
@@ -44,7 +44,7 @@ fn appoint(name: Str) {
   }
 
   secret = settings.secret("ADMIN_PASSWORD") else panic("it has just been hashed")
-  if accounts.is_same_as_name(secret.expose(), name) {
+  if password_rule.is_same_as_name(secret.expose(), name) {
     fail config.invalid("ADMIN_PASSWORD", "it can't be the name")
   }
 
