@@ -40,13 +40,16 @@ pub type State {
   pub comparisons: store.Table<Text, Comparison, store.InMemory, ComparisonIndexes> = store.Table(),
   pub sessions: store.Table<Text, Session> = store.Table(),  // by member id
 
-  // Tells a start whether ADMIN_PASSWORD has changed, since server/members doesn't show its hashes.
+  // Tells a start whether ADMIN_PASSWORD has changed (see admin.stet).
   pub admin_hash: Text? = none,
 }
 
 pub State is store.Tables
 
 pub const database = saved_state.Database<State>.new()
+
+// The roles that server/members keeps. Everyone joins as an ordinary member.
+pub const ordinary_role = 0
 pub const admin_role = 1
 
 pub fn State.name_of(self, member_id: Str) -> Text {
