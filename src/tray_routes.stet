@@ -1,7 +1,8 @@
 // The routes for preparing and tasting trays.
 import error
 import json { Json }
-import server/http { Created, Reply, Request, Response, SignedIn }
+import server/http { Request, Response, SignedIn }
+import server/saved_state { Tx }
 import server/verbs { Verbs }
 import ./access
 import ./changes
@@ -82,43 +83,50 @@ pub fn answer_list(state: State, member_id: Str, id: Str) -> TraysReply {
   TraysReply { trays: trays.map(tray => reply_for(state, shown, tray)) }
 }
 
+// ## Steps
+
+// Takes a step for a caller who has one of these duties. `step` returns the number of the tray that
+// it changed, and that tray is the reply. Each handler makes its own `database.write`, since the
+// proof of `State.rules` wouldn't know which duties were passed in from outside one.
+inline fn take_step(
+  edit state: State,
+  tx: Tx,
+  id: Str,
+  duties: [Duty],
+  step: fn(edit Comparison) -> Int fails comparison.Refusal,
+  status: u16 = 200,
+) -> Response {
+  access.require_duty(state, tx.user_id, duties)
+  number = changes.change_comparison(edit state, id, tx.now, step)
+  http.json_of(status, changed_tray(state, tx.user_id, id, number))
+}
+
 fn claim_to_prepare(caller: SignedIn<Text>, request: Request, id: Str) -> Response {
   luck = draw.at_random()
   database.write(request, caller, (state, tx) => {
-    access.require_duty(state, tx.user_id, [:preparer])
-    number = changes.change_comparison(
+    take_step(
       edit state,
+      tx,
       id,
-      tx.now,
-      changed => changed.claim_to_prepare(tx.user_id, luck),
+      [:preparer],
+      row => row.claim_to_prepare(tx.user_id, luck),
+      status: 201,
     )
-    Created(changed_tray(state, tx.user_id, id, number)).respond()
   })
 }
 
 fn mark_ready(caller: SignedIn<Text>, request: Request, id: Str, number: Int) -> Response {
   database.write(request, caller, (state, tx) => {
-    access.require_duty(state, tx.user_id, [:preparer])
-    changes.change_comparison(
-      edit state,
-      id,
-      tx.now,
-      changed => changed.mark_ready(tx.user_id, number),
-    )
-    http.json_of(200, changed_tray(state, tx.user_id, id, number))
+    take_step(edit state, tx, id, [:preparer], row => {
+      row.mark_ready(tx.user_id, number)
+      number
+    })
   })
 }
 
 fn claim_to_taste(caller: SignedIn<Text>, request: Request, id: Str) -> Response {
   database.write(request, caller, (state, tx) => {
-    access.require_duty(state, tx.user_id, [:taster])
-    number = changes.change_comparison(
-      edit state,
-      id,
-      tx.now,
-      changed => changed.claim_to_taste(tx.user_id),
-    )
-    http.json_of(200, changed_tray(state, tx.user_id, id, number))
+    take_step(edit state, tx, id, [:taster], row => row.claim_to_taste(tx.user_id))
   })
 }
 
@@ -126,27 +134,19 @@ data Pick is Json { code: Code }
 
 fn pick(caller: SignedIn<Text>, request: Request, id: Str, number: Int, odd: Pick) -> Response {
   database.write(request, caller, (state, tx) => {
-    access.require_duty(state, tx.user_id, [:taster])
-    changes.change_comparison(
-      edit state,
-      id,
-      tx.now,
-      changed => changed.pick(tx.user_id, number, odd.code),
-    )
-    http.json_of(200, changed_tray(state, tx.user_id, id, number))
+    take_step(edit state, tx, id, [:taster], row => {
+      row.pick(tx.user_id, number, odd.code)
+      number
+    })
   })
 }
 
 fn discard(caller: SignedIn<Text>, request: Request, id: Str, number: Int) -> Response {
   database.write(request, caller, (state, tx) => {
-    access.require_duty(state, tx.user_id, Duty.all)
     is_buyer = state.is_buyer(tx.user_id)
-    changes.change_comparison(
-      edit state,
-      id,
-      tx.now,
-      changed => changed.discard(tx.user_id, is_buyer, number),
-    )
-    http.json_of(200, changed_tray(state, tx.user_id, id, number))
+    take_step(edit state, tx, id, Duty.all, row => {
+      row.discard(tx.user_id, is_buyer, number)
+      number
+    })
   })
 }
