@@ -1,14 +1,16 @@
 // The routes for planning and following comparisons.
 import error
+import format
 import json { Json }
 import server/http { Created, Reply, Request, Response, SignedIn }
+import server/store
 import server/verbs { Verbs }
 import ./access
 import ./binomial { Risk, Significance }
 import ./changes
 import ./coffee { Grams }
 import ./comparison { Comparison, Dose, Plan, SpareCount, Status, TrayCount }
-import ./paging { PageSize }
+import ./paging
 import ./refusals
 import ./similarity { Share, Tolerance }
 import ./state { database, Duty, State }
@@ -126,12 +128,7 @@ fn reply_for(id: Str, shown: Comparison) -> ComparisonReply {
   }
 }
 
-data Wanted is http.Query {
-  delivery_id: Text?,
-  status: Status?,
-  from: Text = "",
-  limit: PageSize = 50,
-}
+data Wanted is http.Query { delivery_id: Text?, status: Status?, page: format.Flat<paging.Wanted> }
 
 data ComparisonsReply is Json { comparisons: List<ComparisonReply>, next: Text? }
 
@@ -142,24 +139,24 @@ fn list(caller: SignedIn<Text>, request: Request, wanted: Wanted) -> Comparisons
       fail refusals.no_such_coffee(:delivery)
     }
 
-    page = match (wanted.delivery_id, wanted.status) {
-      (none, none) => state.comparisons.all().reversed().page(wanted.from, wanted.limit, reply_for)
-      (none, some(status)) => {
-        rows = state.comparisons.all_with_key(it => it.status, status.name)
-        rows.reversed().page(wanted.from, wanted.limit, reply_for)
-      }
-      (some(id), none) => {
-        rows = state.comparisons.all_with_key(it => it.delivery, id)
-        rows.reversed().page(wanted.from, wanted.limit, reply_for)
-      }
-      (some(id), some(status)) => {
-        rows = state.comparisons.all_with_key(it => it.delivery_and_status, (id, status.name))
-        rows.reversed().page(wanted.from, wanted.limit, reply_for)
-      }
+    rows = state.comparisons
+    page = wanted.page.value
+    match (wanted.delivery_id, wanted.status) {
+      (none, none) => newest_first(rows.all(), page)
+      (none, some(status)) => newest_first(rows.all_with_key(it => it.status, status.name), page)
+      (some(id), none) => newest_first(rows.all_with_key(it => it.delivery, id), page)
+      (some(id), some(status)) =>
+        newest_first(rows.all_with_key(it => it.delivery_and_status, (id, status.name)), page)
     }
-
-    ComparisonsReply { comparisons: page.items, next: page.next }
   })
+}
+
+fn newest_first<O: store.Order<Text, Comparison, store.InMemory>>(
+  take rows: store.Iter<Text, Comparison, store.InMemory, O>,
+  wanted: paging.Wanted,
+) -> ComparisonsReply {
+  page = rows.reversed().page(wanted.from, wanted.limit, reply_for)
+  ComparisonsReply { comparisons: page.items, next: page.next }
 }
 
 fn show(caller: SignedIn<Text>, request: Request, id: Str) -> ComparisonReply {
