@@ -44,6 +44,14 @@ pub fn Plan.can_meet_tolerance(self) -> Bool {
   @tolerance is not some(tolerance) or similarity.judge(@trays, 0, tolerance).is_within
 }
 
+// The lowest score that finds a difference. It's given only beside a tolerance's `within_up_to`.
+pub fn Plan.different_from(self) -> Size? {
+  if @tolerance is none { none } else { binomial.different_from(@trays, @significance) }
+}
+
+// The highest score that's within the tolerance, if there is one.
+pub fn Plan.within_up_to(self) -> Size? { similarity.within_up_to(@trays, try @tolerance) }
+
 pub type Stage = preparing | ready | tasting | tasted | discarded
 
 data Tray {

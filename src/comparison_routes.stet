@@ -32,6 +32,17 @@ pub data Progress is Json {
   discarded: Int,
 }
 
+fn progress_of(shown: Comparison) -> Progress {
+  Progress {
+    to_prepare: shown.left_to_prepare(),
+    preparing: shown.count(:preparing),
+    ready: shown.count(:ready),
+    tasting: shown.count(:tasting),
+    tasted: shown.count(:tasted),
+    discarded: shown.discards(),
+  }
+}
+
 // The counts are decimal text, since most JSON readers would round such long numbers.
 pub data VerdictReply is Json {
   finding: Finding,
@@ -83,47 +94,22 @@ fn reply_for(id: Str, shown: Comparison) -> ComparisonReply {
   claim (result.verdict?.finding == some(:match)) == shown.is_match()
   claim result.verdict?.finding == shown.verdict()?.finding()
 
-  Plan {
-    sample_id,
-    delivery_id,
-    trays,
-    grams_per_cup,
-    significance,
-    tolerance,
-    trays_per_taster,
-    spare_trays,
-  } = shown.plan
-
+  plan = shown.plan
   ComparisonReply {
     id,
     status: shown.status(),
-    sample_id,
-    delivery_id,
-    trays,
-    spare_trays,
-    grams_per_cup,
-    significance,
-    tolerance: tolerance?.share,
-    miss_risk: tolerance?.miss_risk,
-    trays_per_taster,
-    different_from: if tolerance is none {
-      none
-    } else {
-      binomial.different_from(trays, significance)
-    },
-    within_up_to: if tolerance is some(planned) {
-      similarity.within_up_to(trays, planned)
-    } else {
-      none
-    },
-    progress: Progress {
-      to_prepare: shown.left_to_prepare(),
-      preparing: shown.count(:preparing),
-      ready: shown.count(:ready),
-      tasting: shown.count(:tasting),
-      tasted: shown.count(:tasted),
-      discarded: shown.discards(),
-    },
+    sample_id: plan.sample_id,
+    delivery_id: plan.delivery_id,
+    trays: plan.trays,
+    spare_trays: plan.spare_trays,
+    grams_per_cup: plan.grams_per_cup,
+    significance: plan.significance,
+    tolerance: plan.tolerance?.share,
+    miss_risk: plan.tolerance?.miss_risk,
+    trays_per_taster: plan.trays_per_taster,
+    different_from: plan.different_from(),
+    within_up_to: plan.within_up_to(),
+    progress: progress_of(shown),
     verdict: shown.verdict().map(verdict_reply),
   }
 }
@@ -181,31 +167,23 @@ data NewComparison is Json {
   spare_trays: SpareCount = 0,
 } where miss_risk is none or tolerance is not none, "a miss_risk needs a tolerance"
 
-fn create(caller: SignedIn<Text>, request: Request, new: NewComparison) -> Response {
-  NewComparison {
-    sample_id,
-    delivery_id,
-    trays,
-    grams_per_cup,
-    significance,
-    trays_per_taster,
-    spare_trays,
-    ..,
-  } = new
-
-  miss_risk = new.miss_risk else similarity.default_miss_risk
-  tolerance = new.tolerance.map(share => Tolerance { share, miss_risk })
-  plan = Plan {
-    sample_id,
-    delivery_id,
-    trays,
-    grams_per_cup,
-    significance,
-    tolerance,
-    trays_per_taster,
-    spare_trays,
+// A request gives the tolerance and its miss risk side by side, where a plan keeps them together.
+fn NewComparison.to_plan(self) -> Plan {
+  miss_risk = @miss_risk else similarity.default_miss_risk
+  Plan {
+    sample_id: @sample_id,
+    delivery_id: @delivery_id,
+    trays: @trays,
+    grams_per_cup: @grams_per_cup,
+    significance: @significance,
+    tolerance: @tolerance.map(share => Tolerance { share, miss_risk }),
+    trays_per_taster: @trays_per_taster,
+    spare_trays: @spare_trays,
   }
+}
 
+fn create(caller: SignedIn<Text>, request: Request, new: NewComparison) -> Response {
+  plan = new.to_plan()
   database.write(request, caller, (state, tx) => {
     access.require_duty(state, tx.user_id, [:buyer])
     error.check(
