@@ -1,26 +1,13 @@
-// Starts the built server on data that has what can no longer be made: two admins, and two
-// deliveries of one name.
-import exec
-import io
+// Starts the built server on data that was saved before plans had spare trays. It also has what can
+// no longer be made: two admins, and two deliveries of one name.
 import json { Json }
 import web
-import ./client { Tray, enter, start }
+import ./client { Coffee, Comparison, Comparisons, Tray, enter, restore, start, stop }
 
 // This was written by the build that saved/0006 describes. Both admin and rosa are admins. There's
 // a sample, and two deliveries named "Nariño lot 7". The older is in a comparison of three trays at
 // 10 g a cup, in which Pia has discarded two trays and remade one.
 const old_data = embed "before_spares/"
-
-fn start_on_old_data(admin_name: Setting, admin_password: Setting) -> exec.Child {
-  io.make_folders("data")
-  for name in io.list_names("data") { io.remove("data/{name}") }
-  for (name, contents) in old_data { io.save("data/{name}", contents) }
-  start(admin_name, admin_password)
-}
-
-fn stop(server: exec.Child) {
-  if exec.stop(server, :term, 10s) is not :exited(0) { panic("the server didn't stop cleanly") }
-}
 
 fn status_of(member: web.Client, path: Url, request: web.Request = web.Request {}) -> Int {
   :response(response) = member.send(path, request) else panic("no reply")
@@ -28,7 +15,8 @@ fn status_of(member: web.Client, path: Url, request: web.Request = web.Request {
 }
 
 fn check_one_admin_is_left(kept: Setting, other: Str, password: Setting) {
-  server = start_on_old_data(kept, password)
+  restore(old_data)
+  server = start(kept, password)
   admin = enter("login", kept, password).api
   if status_of(admin, "/people") != 200 { panic("the named admin isn't one") }
   if status_of(enter("login", other).api, "/people") != 403 { panic("there are two admins") }
@@ -40,13 +28,6 @@ fn check_one_admin_is_left(kept: Setting, other: Str, password: Setting) {
   stop(again)
 }
 
-type Grams = Decimal(2)
-
-data Coffee is Json { id: Text, grams_set_aside: Grams }
-data Coffees is Json { coffees: List<Coffee> }
-data Comparison is Json { id: Text, delivery_id: Text, spare_trays: Int }
-data Comparisons is Json { comparisons: List<Comparison> }
-
 fn check_old_plan_has_no_spares(ana: web.Client) {
   saved = ana.get_json<Comparisons>("/comparisons").comparisons
   [open] = saved else panic("one comparison was saved")
@@ -54,6 +35,8 @@ fn check_old_plan_has_no_spares(ana: web.Client) {
   stock = ana.get_json<Coffee>("/coffees/{open.delivery_id}")
   if open.spare_trays != 0 or stock.grams_set_aside != 100 { panic("the old plan has changed") }
 }
+
+data Coffees is Json { coffees: List<Coffee> }
 
 fn check_twins_still_work(ana: web.Client) {
   coffees = ana.get_json<Coffees>("/coffees").coffees
@@ -79,7 +62,8 @@ fn main() {
   check_one_admin_is_left("admin", other: "rosa", "a long password")
   check_one_admin_is_left("rosa", other: "admin", "a new password")
 
-  server = start_on_old_data("admin", "a long password")
+  restore(old_data)
+  server = start()
   ana = enter("login", "ana").api
   check_old_plan_has_no_spares(ana)
   check_twins_still_work(ana)

@@ -3,7 +3,9 @@
 import exec
 import json { Json }
 import web
-import ./client { PanelRow, Tray, enter, panel_for, run_tray, start }
+import ./client {
+  Coffee, Comparison, PanelRow, Tray, Verdict, enter, panel_for, run_tray, start, stop,
+}
 
 const trays = 500
 const correct = 185  // the fewest of 500 that show a difference
@@ -14,23 +16,8 @@ const ways_end_with = "58220672134950804753"
 // And as the sum of C(500, k) * 120^k * 180^(500 - k) for k up to 185, which ends in zeros.
 const poor_ways_start_with = "33594313849401419123"
 
-type Grams = Decimal(2)
-
-data Added is Json { id: Text }
 data Trays is Json { trays: List<Tray> }
-data Similarity is Json { ways_as_poor: Text }
-
-data Verdict is Json {
-  finding: Text,
-  correct: Int,
-  tasters: Int,
-  ways_as_good: Text,
-  similarity: Similarity?,
-}
-
 data Advice is Json { trays: Int }
-data Comparison is Json { verdict: Verdict? }
-data Coffee is Json { grams_left: Grams, grams_used: Grams }
 
 fn hire(admin: web.Client, name: Str, duty: Str) -> web.Client {
   member = enter("join", name)
@@ -43,7 +30,7 @@ fn hire(admin: web.Client, name: Str, duty: Str) -> web.Client {
 
 fn add_coffee(buyer: web.Client, name: Str, kind: Str) -> Text {
   body = json.object().put("name", name).put("kind", kind).put("grams", 20_000).finish()
-  buyer.post_json<Added>("/coffees", body).id
+  buyer.post_json<Coffee>("/coffees", body).id
 }
 
 // Takes a comparison with coffees and tasters of its own from its plan to its verdict.
@@ -52,7 +39,7 @@ fn run_comparison(edit server: exec.Child, team: Str, take terms: json.Writer) -
   (buyer, preparer) = (hire(admin, "{team}-ana", "buyer"), hire(admin, "{team}-pia", "preparer"))
   (sample, delivery) = (add_coffee(buyer, team, "sample"), add_coffee(buyer, team, "delivery"))
   plan = terms.put("sample_id", sample).put("delivery_id", delivery)
-  id = buyer.post_json<Added>(
+  id = buyer.post_json<Comparison>(
     "/comparisons",
     plan.put("trays", trays).put("grams_per_cup", 10).finish(),
   ).id
@@ -109,5 +96,5 @@ fn main() {
     panic("the advice is wrong")
   }
 
-  if exec.stop(server, :term, 10s) is not :exited(0) { panic("the server didn't stop cleanly") }
+  stop(server)
 }

@@ -1,42 +1,19 @@
 // Starts the built server on data that was saved before plans had tolerances. A scene can't do
 // this, since it can't check real password hashes.
-import exec
-import io
-import json { Json }
-import ./client { PanelRow, enter, panel_for, run_tray, start }
+import ./client {
+  Comparison, Comparisons, PanelRow, Verdict, enter, panel_for, restore, run_tray, start, stop,
+}
 
 // This was written by the build that saved/0002 describes. Tito picked on all six trays of one
 // comparison, and got one right. Uma got the first of another's three trays wrong.
 const old_data = embed "before_tolerance/"
-
-data Similarity { all_ways: Text }
-
-data Verdict {
-  finding: Text,
-  correct: Int,
-  tasters: Int,
-  ways_as_good: Text,
-  all_ways: Text,
-  similarity: Similarity? = none,
-}
-
-data Comparison is Json {
-  id: Text,
-  delivery_id: Text,
-  tolerance: F64?,
-  trays_per_taster: Int?,
-  verdict: Verdict?,
-}
-
-data Comparisons is Json { comparisons: List<Comparison> }
 
 fn no_difference(correct: Int, ways_as_good: Str, all_ways: Str) -> Verdict {
   Verdict { finding: "no_difference_found", correct, tasters: 1, ways_as_good, all_ways }
 }
 
 fn main() {
-  io.make_folders("data")
-  for (name, contents) in old_data { io.save("data/{name}", contents) }
+  restore(old_data)
   server = start()
   (ana, pia, uma) =
     (enter("login", "ana").api, enter("login", "pia").api, enter("login", "uma").api)
@@ -67,5 +44,5 @@ fn main() {
     panic("the new verdict is wrong")
   }
 
-  if exec.stop(server, :term, 10s) is not :exited(0) { panic("the server didn't stop cleanly") }
+  stop(server)
 }
