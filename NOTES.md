@@ -70,7 +70,8 @@ There are no open questions. README.md explains the words that are used here.
 **Trays and tasters**
 - Each person either prepares or tastes in a comparison, whichever they do first. They may do the
   other job in another comparison.
-- Codes have three digits, and may come up again on another tray.
+- Codes have three digits. They're different within a tray, and may come up again on another. A
+  comparison never uses a tray's number twice.
 - Trays are remade last, as often as it takes, and no buyer has to agree. Each has new codes and a new
   number, and takes the discarded tray's place in the list.
 - A taster can't choose a tray, and holds one at a time. Claims don't expire.
@@ -78,5 +79,5 @@ There are no open questions. README.md explains the words that are used here.
   `already_tasting` and `needs_rest`.
 - A session spans all comparisons. A tray counts toward it even if it's discarded or canceled, and the
   hour's rest starts when the last tray is put down.
-- Once a comparison has finished, the trays that someone can list show their keys and picks. A
-  canceled one never shows anyone else's.
+- Once a comparison has finished, the trays that someone can list show their keys and picks. Until
+  then, or if it's canceled, only a tray's preparer sees its key, and only its taster sees its pick.

@@ -1,121 +1,123 @@
 # Blind coffee tasting flights
-An HTTP service that tells a cooperative's buyers whether a delivery tastes like the
-sample that they approved. A buyer plans a *comparison* of so many trays. Preparers claim trays and
-pour three coded cups, two alike. Tasters claim them and pick the odd cup. Once every planned tray
-has been tasted, the service says whether they did better than guessing, and if the plan has a
-tolerance, whether the delivery is a match.
+This HTTP service tells a coffee cooperative's buyers whether a delivery tastes like the sample that
+they approved. It runs a blind test, and says whether the tasters did better than guessing.
 
-## Running it
+The admin gives each person their *duties*, which may be any of these three:
+- A **buyer** enters the coffees, and plans a *comparison* of a delivery with its sample.
+- A **preparer** sets out the comparison's *trays*. Each has three coded cups, with one coffee in two
+  of them and the other coffee in the third. Which of the six possible orders they're in is the
+  tray's *key*. A spilled or abandoned tray is discarded, and its *remake* has the same key.
+- A **taster** takes a tray without knowing its key, and picks the odd cup. The trays that they take
+  between rests are a *session*. After six, they have to rest for an hour.
+
+Once every planned tray has been tasted, the comparison has a *verdict*.
+
+## Running a comparison
+Build the server and start it:
+
     stet build
     ADMIN_NAME=admin ADMIN_PASSWORD='a long password' tmp/main
 
 It listens on `HOST` (127.0.0.1) and `PORT` (8080), and keeps its data in the folder `DATA` (data).
-Anyone may join, but can do nothing until the admin gives them duties. This takes one comparison from
-start to end:
+With that folder new, run this in a second terminal. It needs curl and python3.
 
 ```sh
-call() { curl -s "127.0.0.1:8080$2" -H "Authorization: Bearer $1" --json "${3:-{\}}" -X "${4:-POST}"; }
+# call TOKEN METHOD PATH [JSON] sends a request, and field NAME prints one field of its reply.
+call() {
+  curl -s -X "$2" "127.0.0.1:8080$3" -H "Authorization: Bearer $1" \
+    -H 'Content-Type: application/json' -d "$4"
+}
 field() { python3 -c "import json, sys; print(json.load(sys.stdin)['$1'])"; }
+
+# Anyone may join, but can do nothing until the admin gives them a duty.
 enter() { curl -s "127.0.0.1:8080/$1" -d "name=$2&password=a+long+password"; }
 admin=$(enter login admin | field token)
 hire() {
   joined=$(enter join "$1")
-  call "$admin" "/people/$(echo "$joined" | field id)/duties" "{\"duties\": [\"$2\"]}" PUT > /dev/null
+  call "$admin" PUT "/people/$(echo "$joined" | field id)/duties" "{\"duties\": [\"$2\"]}" > /dev/null
   echo "$joined" | field token
 }
 ana=$(hire ana buyer); pia=$(hire pia preparer); tito=$(hire tito taster)
 
-sample=$(call "$ana" /coffees '{"name": "Huila offer", "kind": "sample", "grams": 300}' | field id)
-lot=$(call "$ana" /coffees '{"name": "Huila lot 7", "kind": "delivery", "grams": 2000}' | field id)
-plan="{\"sample_id\": \"$sample\", \"delivery_id\": \"$lot\", \"trays\": 6, \"grams_per_cup\": 8.25}"
-it=/comparisons/$(call "$ana" /comparisons "$plan" | field id)
+# Ana enters both coffees, and plans six trays.
+sample=$(call "$ana" POST /coffees '{"name": "Huila", "kind": "sample", "grams": 900}' | field id)
+lot=$(call "$ana" POST /coffees '{"name": "Lot 7", "kind": "delivery", "grams": 2000}' | field id)
+coffees="\"sample_id\": \"$sample\", \"delivery_id\": \"$lot\", \"grams_per_cup\": 8.25"
+it=/comparisons/$(call "$ana" POST /comparisons "{$coffees, \"trays\": 6}" | field id)
 
+# Only Pia is told the odd cup. We pass it on to Tito here, to give him a perfect palate.
 for tray in 1 2 3 4 5 6; do
-  odd=$(call "$pia" "$it/prepare" | field odd_code)  # Only Pia's reply has the key.
-  call "$pia" "$it/trays/$tray/ready" > /dev/null
-  call "$tito" "$it/taste" > /dev/null
-  call "$tito" "$it/trays/$tray/pick" "{\"code\": $odd}" > /dev/null  # Tito has a perfect palate.
+  odd=$(call "$pia" POST "$it/prepare" | field odd_code)
+  call "$pia" POST "$it/trays/$tray/ready" > /dev/null
+  call "$tito" POST "$it/taste" > /dev/null
+  call "$tito" POST "$it/trays/$tray/pick" "{\"code\": $odd}" > /dev/null
 done
-curl -s "127.0.0.1:8080$it" -H "Authorization: Bearer $ana" | field verdict
-```
 
-That verdict's `finding` is `different` or `no_difference_found`. Of `all_ways` to guess, here 729,
-`ways_as_good` get at least as many `correct`. A difference is found when that share, the `p_value`,
-is no more than the plan's `significance`. `tasters` is how many people made the picks.
-
-**A taster who's unsure has to guess.** They can't discard their tray, even if they're a buyer. Another
-buyer can, as after a spill. **Buyers, don't discard a tray for a taster who's merely unsure.** With
-the guesses left out, a good lot looks different.
-
-## The admin, and passwords
-After a start with both settings, `ADMIN_NAME` is the only admin, and `ADMIN_PASSWORD` is their
-password. A new password ends their old tokens. A new name makes a new account, and the earlier admin
-becomes an ordinary member who keeps their duties. On data from before this rule, the first such start
-signs the admin out even if the password is the same.
-
-No account changes if `ADMIN_NAME` isn't set. Nor does any if it's an ordinary member's name, even an
-earlier admin's, or if the password isn't acceptable. The log then says why, in a line with "no
-account was changed", so **look at the log after changing either setting.**
-
-If someone forgets their password, don't give duties to a second account, which the rules would take
-for another person. The admin sets a new password with `PUT /people/:id/password`. **The admin is
-trusted with this,** since it lets them log in as anyone, and so read a preparer's keys. Members change
-their own with `PUT /me/password`. Either way the old password and all earlier tokens stop working, and
-the member keeps everything else.
-
-## How each taster did
-```sh
-curl -s "127.0.0.1:8080$it/panel" -H "Authorization: Bearer $ana"
+call "$ana" GET "$it" | field verdict
+# {'finding': 'different', 'correct': 6, 'tasters': 1, 'ways_as_good': '1', 'all_ways': '729', …}
+call "$ana" GET "$it/panel"
 # {"panel":[{"taster":"tito","trays_given":6,"picks":6,"correct":6}]}
 ```
 
-The panel has a row for everyone who has claimed a tray to taste. A buyer gets every row, and anyone
-else just their own. `trays_given` is counted as for `trays_per_taster`, so it includes a tray in hand
-and any that were discarded or remade. The best come first: most `correct`, then fewest `picks`, then
-by name, in Unicode code points.
+Of `all_ways` to guess, only `ways_as_good` get at least as many `correct`. That share is the
+`p_value`. The `finding` is `different` if it's no more than the plan's `significance`, which is 0.05
+by default, and otherwise it's `no_difference_found`. `tasters` is how many people made the picks.
 
-**Rows have `correct` only once the comparison has finished,** since a running score would give away
-keys, and the verdict. While it's open, or if it's canceled, they're sorted just by picks and name.
+The *panel* has a row for everyone who has claimed a tray to taste, even if they've since lost that
+duty. `trays_given` includes a tray in hand and any that were discarded. Rows have `correct` only once
+the comparison has finished, since a running score would give keys away. They're sorted by most
+`correct`, then by fewest `picks`, and then by name, in Unicode code points.
 
 ## Planning for a match
-Finding no difference doesn't show that the coffees are alike. For that, a plan needs a `tolerance`:
-the share of tasters really telling them apart at which a lot no longer matches. Its `miss_risk`, 0.1
-by default, is the accepted chance of passing such a lot. Ask for advice, and plan that many trays,
-with some spares:
+Finding no difference doesn't show that the coffees are alike. For that, a plan needs a `tolerance`,
+which is the share of tasters really telling them apart at which a lot no longer matches. Its
+`miss_risk`, 0.1 by default, is the accepted chance of passing such a lot. Ask for advice, which gives
+the fewest trays that are sure to settle it, and plan that many:
 
 ```sh
-terms='tolerance=0.3&grams_per_cup=8.25&trays_per_taster=6&spare_trays=2'
-advice=$(curl -s "127.0.0.1:8080/advice?$terms" -H "Authorization: Bearer $ana")
-echo "$advice"
+call "$ana" GET '/advice?tolerance=0.3&grams_per_cup=8.25&spare_trays=2'
 # {"trays":53,"spare_trays":2,"different_from":24,"within_up_to":23,"grams_each":693.00,"tasters":9}
-
-call "$ana" "/coffees/$sample/adjustments" '{"grams": 500}' > /dev/null
-call "$ana" /comparisons "{\"sample_id\": \"$sample\", \"delivery_id\": \"$lot\", \"grams_per_cup\": 8.25,
-  \"trays\": $(echo "$advice" | field trays), \"tolerance\": 0.3, \"trays_per_taster\": 6, \"spare_trays\": 2}"
+call "$ana" POST /comparisons "{$coffees, \"trays\": 53, \"tolerance\": 0.3, \"spare_trays\": 2}"
 ```
 
-Each spare sets aside two more cups of each coffee, so that a spilled tray can be remade. A remake
-beyond the spares needs coffee that's still free, and without it there's no verdict. What isn't poured
-goes back at the end.
+`different_from` is the lowest score that finds a difference, and `within_up_to` is the highest that's
+within tolerance. So here up to 23 right is a match. The `finding` is one of these:
 
-The comparison shows `different_from`, the lowest score that finds a difference, and `within_up_to`,
-the highest that's within tolerance. So here up to 23 right is a match. The `finding` is:
-
-| | within tolerance | not within |
+| | Within tolerance | Not within |
 |-|-|-|
-| no difference found | `match` | `inconclusive` |
-| difference found | `slightly_different` | `different` |
+| No difference found | `match` | `inconclusive` |
+| Difference found | `slightly_different` | `different` |
 
-The verdict also has `similarity`. At the tolerance, a pick is right in 100 + 200 × `tolerance` of 300
-ways. Of `all_ways` that the picks can then go, `ways_as_poor` get no more right than the tasters did.
-The score is within tolerance when that share, its `p_value`, is no more than the `miss_risk`.
+The verdict's `similarity` has the counts behind that. At the tolerance, a pick is right in
+100 + 200 × `tolerance` of 300 ways. Of `all_ways` that the picks can then go, `ways_as_poor` get no more
+right than the tasters did. The score is within tolerance if that share is no more than the `miss_risk`.
 
-Plan exactly the trays that were advised. With 54 here, 24 right would be inconclusive. And since a
-lot that's retried often enough passes by luck, look at its history, `GET /comparisons?delivery_id=…`.
+Each spare tray sets aside two more cups of each coffee for a remake. What isn't poured goes back at
+the end.
 
-A lot can't shed that history by being entered again under its name, whatever the case or the spaces
-at either end. **Other spellings get through,** such as `Narino lot 7` or `Nariño lot 07` for
-`Nariño lot 7`.
+## Warnings for buyers
+- **Don't discard a tray for a taster who's merely unsure.** They have to guess, or a good lot looks
+  different. Nobody can discard a tray that they hold to taste, so after a spill it takes another buyer.
+- **Plan exactly the trays that were advised.** With 54 above, 24 right would be inconclusive.
+- **Plan some spares.** A remake beyond them needs free coffee, and without it there's no verdict.
+- **Look at a lot's history,** with `GET /comparisons?delivery_id=…`, since a lot that's retried often
+  enough passes by luck. It can't be entered again under its name, whatever the case or the spaces at
+  either end. But other spellings get through, such as `Narino lot 7` for `Nariño lot 7`.
+
+## Warnings for the admin
+After a start with both settings, `ADMIN_NAME` is the only admin, and `ADMIN_PASSWORD` is their
+password. A new password ends their old tokens. A new name makes a new account, and the earlier admin
+becomes an ordinary member who keeps their duties. On data from an early release, the first such start
+signs the admin out even if the password is the same.
+
+- **Look at the log after changing either setting.** If the password isn't acceptable, or the name is
+  an ordinary member's or an earlier admin's, a line with "no account was changed" says why. Nor does
+  any account change if `ADMIN_NAME` isn't set.
+- **Don't give duties to someone's second account,** which the rules would take for another person. If
+  they forget their password, set a new one. That ends the old password and its tokens, as does changing
+  their own, and they keep everything else.
+- **You're trusted with passwords.** Setting one lets you log in as anyone, and so read a preparer's
+  keys. Whoever can read the data folder can read them too.
 
 ## Routes
 | Route | Who | What it takes or does |
@@ -145,118 +147,50 @@ The lists of people, coffees and comparisons take `?limit=`, and `?from=` with t
 A refusal looks like `{"error": "needs_rest", "message": "…"}`. To retry a write safely, send it with
 an `Idempotency-Key` header.
 
-## What's proved
-A tray's *key*, or order, is which coffee is in each of its cups. A *session* is the trays that a
-taster takes between rests. Each proof holds for every input, but none rules out a server error.
+## What's proved, and what's only tested
+A proof holds for every input, though it doesn't rule out a server error. A test covers just the cases
+that it tries. NOTES.md gives each numbered rule in full.
 
-**Trays, coffee and sessions:**
-- No account both prepares and tastes in one comparison, so none tastes a tray that it prepared.
-- Nobody is given the remake of a tray that they've held to taste, however often it's remade. The
-  exception is a remake from an early release, which didn't record who had held the tray.
-- Nobody is given more of a comparison's trays than its `trays_per_taster`. Each tray that they claim
-  counts, and no discard, remake or other change lowers that count.
-- Until a comparison has finished, only a tray's preparer is given its key, and only its taster is
-  given its pick. The preparer's key is the one that the pick is judged against.
-- A tray has two cups alike and one different. The six orders are used equally often, give or take
-  one, after every claim. A discarded tray and its remake count as one.
-- A comparison accepts a claim, a ready tray, a pick, a discard or a cancel exactly when its rules
-  allow that step. A lack of duty, coffee or rest can still refuse it.
-- A coffee's grams set aside and used never exceed what came in. A comparison never pours more than
-  it has set aside, and each tray that's claimed adds its cups to what will be charged.
-- A comparison sets aside two cups of each coffee for each of its `spare_trays`, and a remake within
-  those is never short of coffee, even if not a gram is free.
-- A session takes a tray exactly when its taster holds none, and has either had fewer than six or
-  rested for an hour.
+| Rule | Proved | Only tested |
+|-|-|-|
+| 1. Own trays | No account both prepares and tastes in one comparison. | |
+| 2. Secret keys | Until the finish, only a tray's preparer is given its key. An open comparison's reply, panel, stock, sessions and refused steps don't depend on its keys. Nor do the trays that are sent to anyone but its preparers. | The routes that write, and the lists of comparisons and coffees, leak nothing more. Keys and codes are drawn fairly. |
+| 3. Balance | The six orders are used equally often, give or take one, not counting remakes. | Preparers are told to pour the right key. |
+| 4. No early verdict | There's a verdict exactly when every planned tray is tasted, unless it was canceled. Plans and picks never change.† | A plan with too few trays is refused. |
+| 5. Exact verdict | The score and the counts of ways are exact. The reply says `match` exactly when no difference is found and the score is within tolerance. | The reply has the right numbers, and the right one of the other four findings. |
+| 6. Advice | It finds the fewest trays that suffice, and such a plan never ends `inconclusive`. | The reply has that advice, and the right grams and tasters. |
+| 7. Grams | No more is set aside or poured than came in. A coffee's grams move just as its comparisons' do.† | |
+| 8. Coffees' names | No coffee is given the name of another of its kind.† | The right names count as the same. |
+| 9. Duties | Only the admin gives out duties, and only a buyer stocks, plans or cancels.† People prepare and taste only in their own name, and with that duty.† | Reads check the caller's duty. |
+| 10. Rest | Nobody takes seven trays without an hour in which they hold none.† | Putting a tray down frees its taster. |
+| 11. Shares | Nobody is given more trays than `trays_per_taster`, counting discarded ones. | |
+| 12. Discards | Only a buyer, or the preparer who still holds it, discards a tray. Its taster never does.† | |
+| 13. Remakes | Nobody is given the remake of a tray that they've held to taste. One within `spare_trays` is never short of coffee. | |
+| 14. Scores | A panel has `correct` exactly when the comparison has finished. A buyer's rows then add up to the verdict. | Each row has its own taster's counts, and the rows are sorted. |
+| 15. Private rows | Anyone but a buyer gets at most one row, in their own name. | A taster does get their row. |
+| 16. Passwords | | A start leaves just the named admin. Replaced passwords and their tokens stop working. Only the admin sets someone else's, which is also checked on every call. |
+| Valid requests | A comparison accepts a step exactly when its rules allow it, though a lack of duty, coffee or rest can still refuse it. | Routes save what was asked for, send the right fields and lists, and refuse in the right order. |
+| Stored data | | Older data opens, and the rules hold through races, crashes and retries. |
 
-**Verdicts and advice:**
-- There's a verdict exactly when all the planned trays have been tasted, and the comparison wasn't
-  canceled.
-- The score is the number of picks that found the odd cup. It counts as a difference exactly when the
-  chance of guessing that well is within the significance.
-- A comparison's reply says `match` exactly when all the planned trays are tasted, no difference is
-  found, and the score is within the plan's tolerance. **Which of the other four findings it says,
-  such as `different` or `no_difference_found`, is only tested.**
-- `ways_as_good`, `ways_as_poor`, both `all_ways`, `different_from` and `within_up_to` are worked out
-  exactly.
-- Advice finds the fewest trays, if there are any up to 500, at which some score finds a difference,
-  some score is within tolerance, and no score is inconclusive. A plan with those trays, and the same
-  significance, tolerance and miss risk, isn't `too_few_trays` and never ends `inconclusive`.
+† These are proved of every route, including any that's added later, and are also checked as each
+change is saved. The proofs trust the store library and the server's clock.
 
-Apart from whether a reply has a verdict and says `match`, those two lists are about what the service
-works out. **That it reaches the reply unchanged is only tested.** That includes what a preparer is
-told to pour in each cup, a verdict's numbers and the advice.
+Older data has two gaps. Rule 10's proof assumes that its sessions already match its trays. And a remake
+from an early release has no record of who held the tray before, so rules 11 and 13 miss that taster.
 
-**The panel's reply** (src/panel_routes.stet):
-- It's refused exactly when the caller has no duty or the comparison doesn't exist.
-- Its rows have `correct` exactly when the comparison has finished.
-- A buyer's panel of a finished comparison agrees with its verdict. The `picks` add up to the planned
-  trays, `correct` adds up to the score, and the rows with a pick are as many as the verdict's tasters.
-- Anyone who isn't a buyer gets at most one row, and it's in their own name. That each row has its own
-  taster's counts is only tested.
-
-**What every route saves,** including any route that's added later (src/state.stet):
-- Only the admin gives out duties, and only a buyer stocks, plans or cancels.
-- A tray is claimed, made ready or picked only in the caller's own name, and under the right duty.
-  Only a buyer or the preparer who still holds it discards it, and never whoever holds it to taste.
-- No coffee is given the name of another of its kind. Which names count as the same is only tested.
-- No comparison is removed. Its plan, its orders and its tasted trays never change, and a finished or
-  canceled one doesn't change at all.
-- Each coffee's grams set aside and used move by just as much as its comparisons' do.
-- Each tray that a taster claims counts toward their session, and they hold it until it's picked,
-  discarded or canceled. Data from an earlier release is assumed to follow this already.
-- A session's count falls only after an hour with no tray in hand, and that hour can't be backdated.
-  So nobody takes seven trays without such an hour.
-
-These are also checked as each change is saved. Their proofs take the store library at its word, and
-the hour is by the server's clock.
-
-**An open comparison gives nothing away** (src/comparison/secrecy.stet and src/privacy.stet). These would be just
-the same if its trays had other keys:
-- Whether a step is accepted, why it's refused, and all that it changes apart from the keys.
-- The stock and the sessions, after any step that leaves the comparison open.
-- The reply to `GET /comparisons/:id`.
-- The reply to `GET /comparisons/:id/trays`, and the tray that a step sends back, for anyone who hasn't
-  prepared in that comparison.
-- The reply to `GET /comparisons/:id/panel`, for everyone, and even after a cancel.
-
-A route that writes takes a step, saves it and replies. Each part is proved, but that the route adds no
-leak of its own is only tested, and so are the other routes, such as the list of comparisons. The test
-plays one scene on two servers with different keys, and compares all that a buyer and two tasters are
-sent. Nothing covers how long a reply takes.
-
-## What's checked at run time, or only tested
-A tray's three codes are checked to be different as they're drawn.
-
-The rest is only tested:
-- That a route accepts a valid request, and works on and saves what was asked for. That a read passes
-  the right person and checks their duty, and that replies have the right fields.
-- That putting a tray down frees its taster, and that tray numbers never repeat.
-- That each tray gets fair luck of its own, and its codes say nothing of its order.
-- That a plan with too few trays is refused, and the order of refusals.
-- The rounded `p_value`s, a verdict's `tasters`, and the advice's grams and tasters.
-- A delivery's history.
-- The order of a panel's rows, their `trays_given`, that a taster gets their row, and that it stays
-  once they've lost the duty.
-- That a start leaves just the named admin, and that a replaced password and its tokens stop working.
-- That only the admin sets someone else's password. The library checks that on every call, and
-  package.stet keeps routes from going round it.
-- That data from earlier releases opens, and what happens in races, crashes and retries.
+`stet prove` checks the proofs, which are in src/. `stet test --scripts` runs the tests, including
+those of the whole server in src/scenes/, and of the built program in test/.
 
 ## Where the secrecy stops
 Trays 1 to 6, 7 to 12 and so on each have all six orders, and a taster sees the numbers. So someone
-who is sure of five keys in a run knows the sixth, and fewer still improve a guess. The verdict
-counts every guess as one in three all the same. So a taster who just picks left, middle and right in
-turn gets identical coffees called different up to 6.7% of the time, at a significance of 5%.
+who is sure of five keys in a run of six knows the sixth, and fewer still improve a guess. The verdict
+counts every guess as one in three all the same.
 
-The balance can lift the miss risk slightly, as it does the significance. If those who can't tell the
-coffees apart pick in that way, the 53 trays above pass a lot that's at the tolerance 10.4% of the
-time, at a miss risk of 10%. With a tolerance of 0.1, it can reach 11.6%.
+So a taster who just picks left, middle and right in turn gets identical coffees called different up
+to 6.7% of the time, at a significance of 5%. Picking that way also lifts a miss risk of 10% to 10.4%
+for the 53 trays above, and to as much as 11.6% at a tolerance of 0.1. **To keep the clues small, spread
+each run over several tasters who don't confer,** as a plan with `trays_per_taster` 1 does. One run says
+nothing about another.
 
-To keep the clues small, spread each run over several tasters who don't confer, as `trays_per_taster`
-1 does. One run says nothing about another.
-
-Canceling charges for the cups that were poured, so the stock then shows how many trays had each
-coffee twice. It doesn't show where an odd cup was, and nobody tastes those trays afterward.
-
-Nothing can stop a preparer from telling a taster the key, or the admin from giving duties to one
-person's two accounts. Whoever can read the data folder can read the keys.
+After a cancel, the stock shows how many trays had each coffee twice, but not where an odd cup was.
+Nothing covers how long a reply takes, and nothing can stop a preparer from telling a taster the key.
