@@ -154,7 +154,7 @@ that it tries. NOTES.md gives each numbered rule in full.
 | Rule | Proved | Only tested |
 |-|-|-|
 | 1. Own trays | No account both prepares and tastes in one comparison. | |
-| 2. Secret keys | Until the finish, only a tray's preparer is given its key. An open comparison's reply, panel, stock, sessions and refused steps don't depend on its keys. Nor do the trays that are sent to anyone but its preparers. | The routes that write, and the lists of comparisons and coffees, leak nothing more. Keys and codes are drawn fairly. |
+| 2. Secret keys | Until the finish, only a tray's preparer is given its key. An open comparison's reply, panel, stock, sessions and refusals don't depend on its keys. Nor do the trays that are sent to anyone but its preparers. | The routes that write, and the lists of comparisons and coffees, leak nothing more. Keys and codes are drawn fairly. |
 | 3. Balance | The six orders are used equally often, give or take one, not counting remakes. | Preparers are told to pour the right key. |
 | 4. No early verdict | There's a verdict exactly when every planned tray is tasted, unless it was canceled. Plans and picks never change.† | A plan with too few trays is refused. |
 | 5. Exact verdict | The score and the counts of ways are exact. The reply says `match` exactly when no difference is found and the score is within tolerance. | The reply has the right numbers, and the right one of the other four findings. |
@@ -169,11 +169,12 @@ that it tries. NOTES.md gives each numbered rule in full.
 | 14. Scores | A panel has `correct` exactly when the comparison has finished. A buyer's rows then add up to the verdict. | Each row has its own taster's counts, and the rows are sorted. |
 | 15. Private rows | Anyone but a buyer gets at most one row, in their own name. | A taster does get their row. |
 | 16. Passwords | | A start leaves just the named admin. Replaced passwords and their tokens stop working. Only the admin sets someone else's, which is also checked on every call. |
-| Valid requests | A comparison accepts a step exactly when its rules allow it, though a lack of duty, coffee or rest can still refuse it. | Routes save what was asked for, send the right fields and lists, and refuse in the right order. |
+| Valid requests | A comparison accepts a step, such as a pick, exactly when its rules allow it, though a lack of duty, coffee or rest can still refuse it. | Routes save what was asked for, send the right fields and lists, and refuse in the right order. |
 | Stored data | | Older data opens, and the rules hold through races, crashes and retries. |
 
 † These are proved of every route, including any that's added later, and are also checked as each
-change is saved. The proofs trust the store library and the server's clock.
+change is saved. The proofs trust the store library and the server's clock. A tray's three codes are
+only checked to be different, as they're drawn.
 
 Older data has two gaps. Rule 10's proof assumes that its sessions already match its trays. And a remake
 from an early release has no record of who held the tray before, so rules 11 and 13 miss that taster.
